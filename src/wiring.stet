@@ -1,0 +1,101 @@
+// Where each cord is plugged in, and the load that this puts on each phase and branch.
+import ./phases { Amps, Phase, PhaseCurrents }
+
+pub data Branch { strip: Text, name: Text, phase: Phase, rating: Amps }
+pub data Outlet { name: Text, branch: Branch }
+pub data Cord { server: Text, outlet: Outlet, current: Amps }
+
+// More than would fit in memory. It's what keeps every total within Milliamps.
+const max_cords = 1_000_000_000
+
+// The totals are kept beside the cords, so that a move can be judged without adding them up again.
+pub type Wiring {
+  pub readonly cords: List<Cord> = [],
+  by_strip: Map<Text, PhaseCurrents> = Map(),
+  by_branch: Map<Branch, Int> = Map(),
+  by_server: Map<(Text, Phase), Int> = Map(),
+}
+  claim @cords.size <= max_cords
+  claim every strip: Text, phase: Phase {
+    (@by_strip.get(strip) else PhaseCurrents {}).on(phase) == F64(phase_load(@cords, strip, phase))
+  }
+  claim every branch: Branch {
+    (@by_branch.get(branch) else 0) == branch_load(@cords, branch)
+  }
+  claim every server: Text, phase: Phase {
+    (@by_server.get((server, phase)) else 0) == cords_on(@cords, server, phase)
+  }
+
+// The milliamps on one phase of a strip.
+pub spec fn phase_load(cords: [Cord], strip: Text, phase: Phase) -> Int {
+  cords.sum(cord => {
+    branch = cord.outlet.branch
+    if branch.strip == strip and branch.phase == phase { cord.current.units } else { 0 }
+  })
+}
+
+// The milliamps through a branch's breaker.
+pub spec fn branch_load(cords: [Cord], branch: Branch) -> Int {
+  cords.sum(cord => if cord.outlet.branch == branch { cord.current.units } else { 0 })
+}
+
+// How many of a server's cords are on a phase, on any strip.
+pub spec fn cords_on(cords: [Cord], server: Text, phase: Phase) -> Int {
+  cords.count(cord => cord.server == server and cord.outlet.branch.phase == phase)
+}
+
+pub fn Wiring.new() -> Wiring { Wiring {} }
+
+pub fn Wiring.plug(edit self, cord: Cord) {
+  require @cords.size < max_cords
+  claim @cords == old @cords + [cord]
+
+  branch = cord.outlet.branch
+  proof loads_are_bounded(@cords, branch.strip)
+  proof phases.adding_is_exact(phase_load(@cords, branch.strip, branch.phase), cord.current.units)
+  currents = @currents(branch.strip) + PhaseCurrents.only(branch.phase, cord.current)
+  prove every phase: Phase {
+    currents.on(phase) == F64(phase_load(@cords + [cord], branch.strip, phase))
+  } by {
+    cases phase
+  }
+
+  @by_strip[branch.strip] = currents
+  @by_branch.get_or_insert(branch, 0) += cord.current.units
+  @by_server.increment((cord.server, branch.phase))
+  @cords.push(cord)
+}
+
+pub fn Wiring.currents(self, strip: Text) -> PhaseCurrents {
+  claim every phase: Phase { result.on(phase) == F64(phase_load(@cords, strip, phase)) }
+
+  @by_strip.get(strip) else PhaseCurrents {}
+}
+
+// In milliamps.
+pub fn Wiring.load(self, branch: Branch) -> Int {
+  claim result == branch_load(@cords, branch)
+
+  @by_branch.get(branch) else 0
+}
+
+pub fn Wiring.has_cord_on(self, server: Text, phase: Phase) -> Bool {
+  claim result == (cords_on(@cords, server, phase) > 0)
+
+  (@by_server.get((server, phase)) else 0) > 0
+}
+
+// The branches that draw more than their breakers are rated for.
+pub fn Wiring.overloaded(self) -> List<Branch> {
+  claim every branch: Branch {
+    result.has(branch) == (branch_load(@cords, branch) > branch.rating.units)
+  }
+
+  @by_branch.keys().filter(branch => @load(branch) > branch.rating.units)
+}
+
+pub proof fn loads_are_bounded(cords: [Cord], strip: Text) {
+  claim every phase: Phase {
+    0 <= phase_load(cords, strip, phase) <= 1_000_000 * cords.size
+  }
+}
