@@ -6,7 +6,7 @@ pub data Outlet { name: Text, branch: Branch }
 pub data Cord { server: Text, outlet: Outlet, current: Amps }
 
 // More than would fit in memory. It's what keeps every total within Milliamps.
-const max_cords = 1_000_000_000
+pub const max_cords = 1_000_000_000
 
 // The totals are kept beside the cords, so that a move can be judged without adding them up again.
 pub type Wiring {

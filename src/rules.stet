@@ -1,0 +1,174 @@
+// Decides whether a move may be suggested.
+import ./phases { Phase, PhaseCurrents }
+import ./wiring { Branch, Cord, Outlet, Wiring, branch_load, cords_on, phase_load }
+
+// `cord` is a position in the wiring's cords.
+pub data Move { cord: Size, to: Outlet }
+
+// The cords as they'd be once a technician has made the move.
+pub spec fn moved(cords: [Cord], move: Move) -> [Cord] {
+  cords.with_item_at(move.cord, Cord { ..cords[move.cord], outlet: move.to })
+}
+
+pub spec fn peak(cords: [Cord], strip: Text) -> Int {
+  max(
+    phase_load(cords, strip, :l1),
+    max(phase_load(cords, strip, :l2), phase_load(cords, strip, :l3)),
+  )
+}
+
+// The spec's rules, in terms of the hall before and after the move.
+pub spec fn keeps_rules(cords: [Cord], move: Move) -> Bool {
+  if move.cord >= cords.size { return false }
+  cord = cords[move.cord]
+  strip = cord.outlet.branch.strip
+  after = moved(cords, move)
+
+  move.to.branch.strip == strip
+    and peak(after, strip) < peak(cords, strip)
+    and cords_on(after, cord.server, move.to.branch.phase) == 1
+    and every branch: Branch { branch_load(after, branch) <= branch.rating.units }
+}
+
+// Judges moves in one wiring, each in a few lookups.
+pub type Judge { pub readonly hall: Wiring, pub readonly overloaded: List<Branch> }
+  claim every branch: Branch {
+    @overloaded.has(branch) == (branch_load(@hall.cords, branch) > branch.rating.units)
+  }
+
+pub fn Judge.new(take hall: Wiring) -> Judge {
+  claim result.hall.cords == hall.cords
+
+  overloaded = hall.overloaded()
+  Judge { hall, overloaded }
+}
+
+pub fn Judge.allows(self, move: Move) -> Bool {
+  require move.cord < @hall.cords.size
+  claim result == keeps_rules(@hall.cords, move)
+
+  cord = @hall.cords[move.cord]
+  move.to.branch.strip == cord.outlet.branch.strip
+    and @lowers_peak(move)
+    and not @hall.has_cord_on(cord.server, move.to.branch.phase)
+    and @keeps_ratings(move)
+}
+
+fn Judge.lowers_peak(self, move: Move) -> Bool {
+  require move.cord < @hall.cords.size
+  require move.to.branch.strip == @hall.cords[move.cord].outlet.branch.strip
+  claim result
+    == (peak(moved(@hall.cords, move), move.to.branch.strip)
+      < peak(@hall.cords, move.to.branch.strip))
+
+  strip = move.to.branch.strip
+  now = @hall.currents(strip)
+  after = currents_after(@hall, move)
+  proof highest_is_peak(now, @hall.cords, strip)
+  proof highest_is_peak(after, moved(@hall.cords, move), strip)
+  proof phases.comparing_is_exact(peak(moved(@hall.cords, move), strip), peak(@hall.cords, strip))
+  after.highest() < now.highest()
+}
+
+fn Judge.keeps_ratings(self, move: Move) -> Bool {
+  require move.cord < @hall.cords.size
+  claim result == every branch: Branch {
+    branch_load(moved(@hall.cords, move), branch) <= branch.rating.units
+  }
+
+  // Any other branch is within its rating now, and gains nothing.
+  fits_after(@hall, move, move.to.branch)
+    and @overloaded.all(branch => fits_after(@hall, move, branch))
+}
+
+fn fits_after(hall: Wiring, move: Move, branch: Branch) -> Bool {
+  require move.cord < hall.cords.size
+  claim result == (branch_load(moved(hall.cords, move), branch) <= branch.rating.units)
+
+  cord = hall.cords[move.cord]
+  lost = if branch == cord.outlet.branch { cord.current.units } else { 0 }
+  gained = if branch == move.to.branch { cord.current.units } else { 0 }
+  hall.load(branch) - lost + gained <= branch.rating.units
+}
+
+// The currents of the move's strip once it's made.
+pub fn currents_after(hall: Wiring, move: Move) -> PhaseCurrents {
+  require move.cord < hall.cords.size
+  require move.to.branch.strip == hall.cords[move.cord].outlet.branch.strip
+  claim every phase: Phase {
+    result.on(phase) == F64(phase_load(moved(hall.cords, move), move.to.branch.strip, phase))
+  }
+
+  cord = hall.cords[move.cord]
+  strip = move.to.branch.strip
+  from = cord.outlet.branch.phase
+  to = move.to.branch.phase
+  proof wiring.loads_are_bounded(hall.cords, strip)
+  proof wiring.loads_are_bounded(hall.cords.without(move.cord), strip)
+  prove every phase: Phase {
+    phase_load(moved(hall.cords, move), strip, phase)
+      == phase_load(hall.cords, strip, phase)
+        - (if phase == from { cord.current.units } else { 0 })
+        + (if phase == to { cord.current.units } else { 0 })
+  }
+
+  unplugged = hall.currents(strip) - PhaseCurrents.only(from, cord.current)
+  proof phases.subtracting_is_exact(phase_load(hall.cords, strip, from), cord.current.units)
+  prove every phase: Phase {
+    unplugged.on(phase) == F64(phase_load(hall.cords.without(move.cord), strip, phase))
+  } by {
+    cases phase
+  }
+
+  plugged = unplugged + PhaseCurrents.only(to, cord.current)
+  proof phases.adding_is_exact(
+    phase_load(hall.cords.without(move.cord), strip, to),
+    cord.current.units,
+  )
+  prove every phase: Phase {
+    plugged.on(phase) == F64(phase_load(moved(hall.cords, move), strip, phase))
+  } by {
+    cases phase
+  }
+
+  plugged
+}
+
+proof fn highest_is_peak(currents: PhaseCurrents, cords: [Cord], strip: Text) {
+  require cords.size <= wiring.max_cords
+  require every phase: Phase { currents.on(phase) == F64(phase_load(cords, strip, phase)) }
+  claim 0 <= peak(cords, strip) <= 1_000_000 * wiring.max_cords
+  claim currents.highest() == F64(peak(cords, strip))
+
+  wiring.loads_are_bounded(cords, strip)
+  prove currents.on(:l1) == F64(phase_load(cords, strip, :l1))
+  prove currents.on(:l2) == F64(phase_load(cords, strip, :l2))
+  prove currents.on(:l3) == F64(phase_load(cords, strip, :l3))
+}
+
+spec fn total(cords: [Cord], strip: Text) -> Int {
+  phase_load(cords, strip, :l1) + phase_load(cords, strip, :l2) + phase_load(cords, strip, :l3)
+}
+
+pub proof fn no_current_is_gained_or_lost(cords: [Cord], move: Move, strip: Text) {
+  require keeps_rules(cords, move)
+  claim total(moved(cords, move), strip) == total(cords, strip)
+}
+
+// Whichever phase fails, the server still has power.
+spec fn survives_any_failure(cords: [Cord], server: Text) -> Bool {
+  l1 = cords_on(cords, server, :l1)
+  l2 = cords_on(cords, server, :l2)
+  l3 = cords_on(cords, server, :l3)
+  l1 + l2 > 0 and l1 + l3 > 0 and l2 + l3 > 0
+}
+
+pub proof fn no_server_loses_its_protection(cords: [Cord], move: Move, server: Text) {
+  require keeps_rules(cords, move), survives_any_failure(cords, server)
+  claim survives_any_failure(moved(cords, move), server)
+}
+
+pub proof fn no_strip_is_worse_off(cords: [Cord], move: Move, strip: Text) {
+  require keeps_rules(cords, move)
+  claim peak(moved(cords, move), strip) <= peak(cords, strip)
+}
