@@ -1,0 +1,96 @@
+import ./phases { Phase }
+import ./samples { cord, outlet, wired }
+import ./wiring { Cord }
+
+// The best move, as the names of its two outlets.
+fn best(cords: [Cord], free: [Str]) -> Text {
+  move = best_move(Judge.new(wired(cords)), free.map(name => outlet(name))) else return "none"
+  "{cords[move.cord].outlet.name} {move.to.name}"
+}
+
+test "there's no move without a cord and a free outlet" {
+  expect best([], ["A2x"]) == "none"
+  expect best([cord("web", "A1x", 3), cord("db", "A1y", 3)], []) == "none"
+}
+
+test "the lowest peak wins" {
+  cords = [cord("web", "A1x", 1), cord("db", "A1y", 3), cord("app", "A1z", 2)]
+  expect best(cords, ["A2x", "A2y"]) == "A1y A2x"
+}
+
+test "of moves with the same peak, the one that lifts the lowest phase most wins" {
+  cords = [
+    cord("web", "A1x", 2),
+    cord("db", "A1y", 4),
+    cord("app", "A1z", 4),
+    cord("mail", "A2x", 9),
+  ]
+  expect best(cords, ["A3x"]) == "A1y A3x"
+}
+
+test "the busiest strip that can be helped comes first" {
+  cords = [cord("a", "A1x", 1), cord("b", "A1y", 1), cord("c", "B1x", 4), cord("d", "B1y", 4)]
+  expect best(cords, ["A2x", "B2x"]) == "B1x B2x"
+  expect best(cords, ["A2x"]) == "A1x A2x"
+}
+
+// A slow model, written from the spec. It makes each move, and adds everything up again.
+
+fn drawn(cords: [Cord], counts: fn(Branch) -> Bool) -> Int {
+  cords.filter(each => counts(each.outlet.branch)).sum(each => each.current.units)
+}
+
+fn phase_totals(cords: [Cord], strip: Str) -> List<Int> {
+  Phase.all.map(phase => drawn(cords, on => on.strip == strip and on.phase == phase)).sorted()
+}
+
+// None if the move is forbidden, and otherwise lower is better.
+fn model_score(cords: [Cord], index: Int, to: Outlet) -> (Int, Int, Int)? {
+  mover = cords[index]
+  if mover.outlet.branch.strip != to.branch.strip { return none }
+
+  var after = copy cords
+  after[index].outlet = to
+  was = phase_totals(cords, to.branch.strip)
+  now = phase_totals(after, to.branch.strip)
+  if now[2] >= was[2] or now.sum() != was.sum() { return none }
+
+  for at, other in after {
+    branch = other.outlet.branch
+    if at != index and other.server == mover.server and branch.phase == to.branch.phase {
+      return none
+    }
+
+    if drawn(after, on => on == branch) > branch.rating.units { return none }
+  }
+
+  (-was[2], now[2], -now[0])
+}
+
+// Few of each, so that ties, shared servers and full branches are common.
+type Digit = Int where 1 <= it <= 4
+type Server = Int where 0 <= it <= 7
+type Load = Int where 0 <= it <= 5
+data Socket { on_second_strip: Bool, branch: Digit, plugged: (Server, Load)? }
+
+test "the search finds a best move whenever the model has one" (sockets: List<Socket>) {
+  var cords = List<Cord>(), free = List<Outlet>()
+  for at, socket in sockets {
+    name = "{if socket.on_second_strip { "B" } else { "A" }}{socket.branch}-{at}"
+    match socket.plugged {
+      some((server, load)) => cords.push(cord("s{server}", name, phases.Amps(load)))
+      none => free.push(outlet(name))
+    }
+  }
+
+  var scores = List<(Int, Int, Int)>()
+  for index in 0..cords.size {
+    scores.append(free.filter_map(to => model_score(cords, index, to)))
+  }
+
+  match best_move(Judge.new(wired(cords)), free) {
+    some(move) =>
+      expect not scores.is_empty() and model_score(cords, move.cord, move.to) == scores.min()
+    none => expect scores.is_empty()
+  }
+}
