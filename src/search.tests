@@ -1,3 +1,4 @@
+import random
 import ./phases { Phase }
 import ./samples { cord, outlet, wired }
 import ./wiring { Cord }
@@ -32,6 +33,13 @@ test "the busiest strip that can be helped comes first" {
   cords = [cord("a", "A1x", 1), cord("b", "A1y", 1), cord("c", "B1x", 4), cord("d", "B1y", 4)]
   expect best(cords, ["A2x", "B2x"]) == "B1x B2x"
   expect best(cords, ["A2x"]) == "A1x A2x"
+}
+
+test "a full branch is passed over for another on the same phase" {
+  cords = [cord("web", "A2x", 4), cord("db", "A2y", 10), cord("app", "A1x", 7)]
+
+  expect best(cords, ["A1y"]) == "none"
+  expect best(cords, ["A1y", "A4x"]) == "A2x A4x"
 }
 
 // A slow model, written from the spec. It makes each move, and adds everything up again.
@@ -73,7 +81,7 @@ type Server = Int where 0 <= it <= 7
 type Load = Int where 0 <= it <= 5
 data Socket { on_second_strip: Bool, branch: Digit, plugged: (Server, Load)? }
 
-test "the search finds a best move whenever the model has one" (sockets: List<Socket>) {
+fn expect_same_as_model(sockets: [Socket]) {
   var cords = List<Cord>(), free = List<Outlet>()
   for at, socket in sockets {
     name = "{if socket.on_second_strip { "B" } else { "A" }}{socket.branch}-{at}"
@@ -92,5 +100,21 @@ test "the search finds a best move whenever the model has one" (sockets: List<So
     some(move) =>
       expect not scores.is_empty() and model_score(cords, move.cord, move.to) == scores.min()
     none => expect scores.is_empty()
+  }
+}
+
+test "the search agrees with the model" (sockets: List<Socket>) { expect_same_as_model(sockets) }
+
+// Generated lists are mostly too short to fill a branch.
+test "the search agrees with the model in busy halls" {
+  var rng = random.new(1)
+  for _ in 0..2000 {
+    var sockets = List<Socket>()
+    for _ in 0..16 {
+      plugged: (Server, Load)? = if rng.below(4) == 0 { none } else { (rng.below(8), rng.below(6)) }
+      sockets.push(Socket { on_second_strip: rng.below(4) == 0, branch: 1 + rng.below(4), plugged })
+    }
+
+    expect_same_as_model(sockets)
   }
 }
