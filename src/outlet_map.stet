@@ -1,0 +1,58 @@
+// Asks the Python library for the strips' layout. outlet_map.py answers the port.
+import glue
+import grants
+import reopen
+import tasks
+import ./phases { Amps, Phase }
+import ./wiring { Branch, Outlet }
+
+pub foreign type OutletMap
+
+// What the library says that an outlet feeds.
+pub data Feed { strip: Text, branch: Text, phase: Text, rating: Amps }
+
+pub port MapLibrary {
+  // This doesn't read the file, since a crash here couldn't be caught. `feeds` does, unless this
+  // process of the library has loaded it already.
+  open(folder: grants.Readable) -> OutletMap
+
+  // One call answers for every outlet, so that a reload can't mix two versions of the map.
+  OutletMap.feeds(self) readonly within 5s -> ok(Map<Text, Feed>) | failed(glue.LibraryError)
+    guarded claim if result is :ok(feeds) {
+      every _, feed in feeds { Phase.from_label(feed.phase) is not none }
+    }
+}
+
+// Every outlet, by its name.
+pub type Layout = Map<Text, Outlet>
+
+pub data Unavailable { reason: Text }
+
+// The handle outlives a crash of the library, whose next process loads the file afresh.
+pub fn open(folder: grants.Readable) -> OutletMap {
+  reopen.after_crash(() => MapLibrary.open(folder))
+}
+
+pub fn layout(map: OutletMap) -> Layout {
+  // A crash during the call is a panic, and so is an answer that breaks the guarded claim.
+  tasks.isolated(() => ask_library(map)) catch tasks.StopReport(_) {
+    fail Unavailable { reason: "the library crashed, or gave an impossible answer" }
+  }
+}
+
+fn ask_library(map: OutletMap) -> Layout {
+  match map.feeds() {
+    :ok(feeds) => Map.of_pairs(feeds.map((name, feed) => (name, outlet_of(name, feed))))
+    :failed(error) => fail Unavailable { reason: error.message }
+    :malformed => fail Unavailable { reason: "the library gave an impossible answer" }
+    :timed_out | :canceled => fail Unavailable { reason: "the library didn't answer in time" }
+  }
+}
+
+fn outlet_of(name: Str, feed: Feed) -> Outlet {
+  phase = Phase.from_label(feed.phase) else panic("the guarded claim has checked the phase")
+  Outlet {
+    name,
+    branch: Branch { strip: feed.strip, name: feed.branch, phase, rating: feed.rating },
+  }
+}

@@ -1,0 +1,1 @@
+A B1 L4 16 A1
