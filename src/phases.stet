@@ -10,8 +10,12 @@ pub fn Phase.from_label(label: Str) -> Phase? {
   Phase.all.first_where(phase => phase.label == label)
 }
 
+pub type Thousandths = Decimal(3)
+
 // What a cord draws, or a breaker allows. The limit is far above any strip's, and keeps sums exact.
-pub type Amps = Decimal(3) where 0 <= it <= 1000
+pub type Amps = Thousandths where 0 <= it <= 1000
+
+pub fn read_amps(word: Str) -> Amps? { Amps.of(try Thousandths.read(word)) }
 
 // A sum of currents. An F64 holds every whole number in this range exactly.
 pub type Milliamps = Int where 0 <= it <= 1_000_000_000_000_000

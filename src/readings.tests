@@ -1,0 +1,44 @@
+fn parse(feed: [u8]) -> List<Outcome> {
+  var parser = Parser.new()
+  feed.split('\n').filter_map(line => parser.add(line))
+}
+
+test "a reading has free outlets and cords" {
+  expect parse("A1 2.5 web\n\n\tA2  0.000 \r\nA3 0 db\nA4 1000 big\nend\nend\n") == [
+    :complete(Map.of_pairs([
+      ("A1", Usage.powers("web", 2.5)),
+      ("A2", Usage.free),
+      ("A3", Usage.powers("db", 0)),
+      ("A4", Usage.powers("big", 1000)),
+    ])),
+    :complete(Map()),
+  ]
+}
+
+expect parse("A1\nend") == [:spoiled(1, :wrong_words)]
+expect parse("A1 1 web 2\nend") == [:spoiled(1, :wrong_words)]
+expect parse("A1 0.001\nend") == [:spoiled(1, :no_server)]
+expect parse("A1 0\nA1 0\nend") == [:spoiled(2, :repeated_outlet)]
+expect parse(concat(["A1 1 ", [0xff], "\nend"])) == [:spoiled(1, :not_utf8)]
+
+test "a current has to be exact and in range" {
+  current = each("-0.001", "1000.001", "0.0001", "NaN", "3A", "1,5", "99999999999999999999")
+  expect parse("A1 {current} web\nend") == [:spoiled(1, :bad_current)]
+}
+
+test "the first mistake spoils its own reading, and not the next" {
+  expect parse("A1 0\nA2 x\nA3\nA4 0\nend\nA1 0\nend")
+    == [:spoiled(2, :bad_current), :complete(Map.of_pairs([("A1", Usage.free)]))]
+}
+
+test "a reading isn't over until its end line" {
+  var parser = Parser.new()
+  expect parser.add(" ") is none and not parser.is_mid_reading()
+  expect parser.add("A1 0") is none and parser.is_mid_reading()
+  expect parser.add("end") is not none and not parser.is_mid_reading()
+}
+
+test "any bytes are survived" (noise: List<u8>) {
+  expect parse(concat([noise, "\nend\nA1 0\nend"])).last()
+    == :complete(Map.of_pairs([("A1", Usage.free)]))
+}
