@@ -1,0 +1,83 @@
+// Turns a layout and a reading into one line of advice.
+import ./outlet_map { Layout }
+import ./phases { PhaseCurrents }
+import ./readings { Mistake, Reading }
+import ./rules { Judge }
+import ./search
+import ./wiring { Branch, Cord, Outlet, Wiring }
+
+// `now` and `after` are the currents of the cord's strip.
+pub data Suggestion { cord: Cord, to: Outlet, now: PhaseCurrents, after: PhaseCurrents }
+
+pub type Advice =
+  | move(Suggestion)
+  | no_move(overloaded: List<Branch>)
+  | map_unavailable(reason: Text)
+  | bad_line(number: Int, Mistake)
+  | unknown_outlet(Text)
+  | missing_outlet(Text)
+
+pub fn advise(layout: Layout, reading: Reading) -> Advice {
+  for name, _ in reading {
+    if not layout.has(name) { return :unknown_outlet(name) }
+  }
+
+  var hall = Wiring.new(), free = List<Outlet>()
+  for name, outlet in layout {
+    match reading.get(name) {
+      some(:powers(server, current)) => hall.plug(Cord { server, outlet, current })
+      some(:free) => free.push(outlet)
+      // It may hold a server's other cord, or a load that its branch has to carry.
+      none => return :missing_outlet(name)
+    }
+  }
+
+  suggest(Judge.new(hall), free)
+}
+
+fn suggest(judge: Judge, free: [Outlet]) -> Advice {
+  claim if result is :move(suggestion) {
+    free.has(suggestion.to) and any at in 0..judge.hall.cords.size {
+      judge.hall.cords[at] == suggestion.cord
+        and rules.keeps_rules(judge.hall.cords, rules.Move { cord: at, to: suggestion.to })
+    }
+  }
+
+  move = search.best_move(judge, free) else return :no_move(judge.overloaded)
+  :move(Suggestion {
+    cord: judge.hall.cords[move.cord],
+    to: move.to,
+    now: judge.hall.currents(move.to.branch.strip),
+    after: rules.currents_after(judge.hall, move),
+  })
+}
+
+pub fn Advice.describe(self) -> Text {
+  match self {
+    :move(suggestion) => suggestion.describe()
+    :no_move([]) => "no move: none lowers a strip's highest phase within the rules"
+    :no_move(overloaded) => {
+      names = overloaded.map(branch => "branch {branch.name} of strip {branch.strip}").join(", ")
+      "no move: OVER THE BREAKER RATING: {names}"
+    }
+    :map_unavailable(reason) => "no advice: the outlet map is unavailable: {reason}"
+    :bad_line(number, mistake) => "no advice: line {number} of the feed: {mistake.message}"
+    :unknown_outlet(name) => "no advice: outlet {name} isn't in the map"
+    :missing_outlet(name) => "no advice: outlet {name} isn't in the reading"
+  }
+}
+
+fn Suggestion.describe(self) -> Text {
+  "move {@cord.server} from {place(@cord.outlet)} to {place(@to)}: "
+    + "strip {@to.branch.strip} goes from {in_amps(@now)} to {in_amps(@after)}"
+}
+
+fn place(outlet: Outlet) -> Text {
+  "{outlet.name} (branch {outlet.branch.name}, {outlet.branch.phase.label})"
+}
+
+fn in_amps(currents: PhaseCurrents) -> Text {
+  amps = currents / 1000
+  [amps.l1, amps.l2, amps.l3].map(each => each.to_fixed(3).without_trailing_zeros()).join("/")
+    + " A"
+}
