@@ -1,0 +1,56 @@
+// These run the real main, with the real Python library, on a simulated machine.
+import server/scenarios { CommandResult, becomes_true, run_command, start_command }
+
+const uneven = "A1 3 web\nA2 4 db\nA3 1 web\nA4 1 db\nA5 0\nA6 0\nend\n"
+
+const suggested =
+  "move web from A1 (branch B1, L1) to A5 (branch B3, L3): strip A goes from 7/2/0 A to 4/2/3 A"
+
+fn with_tool(scene: fn()) { scenarios.run(main, autostart: false, scene) }
+
+test "each reading is answered as it arrives" with scenarios {
+  with_tool(() => {
+    advisor = start_command("testdata/hall")
+    advisor.type_text(uneven)
+    expect becomes_true(1s, () => advisor.stdout() == "reading 1: {suggested}\n")
+
+    advisor.type_text("A1 0\nA2 4 db\nA3 1 web\nA4 1 db\nA5 3 web\nA6 0\nend\n")
+    advisor.close_input()
+    expect advisor.wait_for_exit(10s) == 0
+    expect advisor.stdout().lines()[1]
+      == "reading 2: no move: none lowers a strip's highest phase within the rules"
+  })
+}
+
+test "a bad reading doesn't stop the advisor" with scenarios {
+  with_tool(() => {
+    expect run_command("testdata/hall", input: "A1 3\nend\n\u{1b}[2J 0\nend\n{uneven}")
+      == CommandResult {
+        stdout: "reading 1: no advice: line 1 of the feed: the outlet draws current, but names no server\n"
+          + "reading 2: no advice: outlet \u{fffd}[2J isn't in the map\n"
+          + "reading 3: {suggested}\n",
+      }
+  })
+}
+
+test "nothing is suggested without the map" with scenarios {
+  with_tool(() => {
+    expect run_command("testdata/bad_phase", input: uneven) == CommandResult {
+      stdout: "reading 1: no advice: the outlet map is unavailable: "
+        + "MapError: line 1: the phase has to be L1, L2 or L3\n",
+    }
+  })
+}
+
+test "a reading that's cut off gets no advice" with scenarios {
+  with_tool(() => {
+    expect run_command("testdata/hall", input: uneven.trim_suffix("end\n")) == CommandResult {
+      exit_code: 1,
+      stderr: "advisor: the feed stopped partway through a reading\n",
+    }
+  })
+}
+
+test "the folder is required" with scenarios {
+  with_tool(() => { expect run_command("").exit_code == 2 })
+}
