@@ -1,0 +1,69 @@
+#!/usr/bin/env python3
+"""Follows the advisor's moves in a hall of 48,000 outlets, and checks each against the rules."""
+import os
+import random
+import re
+import subprocess
+from collections import Counter
+
+RACKS, BRANCHES, OUTLETS_PER_BRANCH, SERVERS_PER_RACK, RATING = 500, 6, 8, 30, 16_000
+
+rng = random.Random(1)
+feeds = {}  # outlet: (strip, branch, phase)
+cords = {}  # outlet: (server, milliamps)
+
+os.mkdir("hall")
+with open("hall/outlets.map", "w") as file:
+    for rack in range(RACKS):
+        for strip in ["r%d-a" % rack, "r%d-b" % rack]:
+            outlets = []
+            for branch in range(BRANCHES):
+                phase = "L%d" % (branch % 3 + 1)
+                names = ["%s/%d.%d" % (strip, branch, n) for n in range(OUTLETS_PER_BRANCH)]
+                print(strip, branch, phase, RATING // 1000, *names, file=file)
+                feeds.update((name, (strip, branch, phase)) for name in names)
+                outlets += names
+            for server, outlet in enumerate(rng.sample(outlets, SERVERS_PER_RACK)):
+                cords[outlet] = ("s%d-%d" % (rack, server), rng.randrange(2000))
+
+
+def reading():
+    lines = ["%s %.3f %s" % (outlet, current / 1000, server) for outlet, (server, current) in cords.items()]
+    return "\n".join(lines + [outlet + " 0" for outlet in feeds if outlet not in cords] + ["end\n"])
+
+
+def loads(key):
+    totals = Counter()
+    for outlet, (_, current) in cords.items():
+        totals[key(*feeds[outlet])] += current
+    return totals
+
+
+def phase_loads(of_strip):
+    totals = loads(lambda strip, _, phase: (strip, phase))
+    return [totals[of_strip, phase] for phase in ["L1", "L2", "L3"]]
+
+
+def milliamps(text):
+    return [round(float(amps) * 1000) for amps in text.split("/")]
+
+
+with subprocess.Popen([os.environ["PROGRAM"], "hall"], stdin=subprocess.PIPE, stdout=subprocess.PIPE, text=True) as advisor:
+    for _ in range(5):
+        advisor.stdin.write(reading())
+        advisor.stdin.flush()
+        line = advisor.stdout.readline()
+        found = re.match(r"reading \d+: move (\S+) from (\S+) .* to (\S+) \(.* strip (\S+) goes from (\S+) A to (\S+) A", line)
+        assert found, line
+        server, source, target, strip, shown_before, shown_after = found.groups()
+        assert cords[source][0] == server and target not in cords
+        assert feeds[source][0] == feeds[target][0] == strip
+
+        before = phase_loads(strip)
+        cords[target] = cords.pop(source)
+        after = phase_loads(strip)
+        assert (milliamps(shown_before), milliamps(shown_after)) == (before, after)
+        assert max(after) < max(before) and sum(after) == sum(before)
+        assert len({feeds[outlet][2] for outlet, (owner, _) in cords.items() if owner == server}) == 2
+        assert max(loads(lambda strip, branch, _: (strip, branch)).values()) <= RATING
+assert advisor.returncode == 0
