@@ -2,12 +2,19 @@
 import ./outlet_map { Layout }
 import ./phases { PhaseCurrents }
 import ./readings { Mistake, Reading }
+import ./risks { Risk, Supplies }
 import ./rules { Judge }
 import ./search
 import ./wiring { Branch, Cord, Outlet, Wiring }
 
 // `now` and `after` are the currents of the cord's strip.
-pub data Suggestion { cord: Cord, to: Outlet, now: PhaseCurrents, after: PhaseCurrents }
+pub data Suggestion {
+  cord: Cord,
+  to: Outlet,
+  now: PhaseCurrents,
+  after: PhaseCurrents,
+  risk: Risk?,
+}
 
 pub type Advice =
   | move(Suggestion)
@@ -43,12 +50,15 @@ fn suggest(judge: Judge, free: [Outlet]) -> Advice {
     }
   }
 
-  move = search.best_move(judge, free) else return :no_move(judge.overloaded)
+  supplies = Supplies.of(judge.hall)
+  move = search.best_move(judge, supplies, free) else return :no_move(judge.overloaded)
+  cord = judge.hall.cords[move.cord]
   :move(Suggestion {
-    cord: judge.hall.cords[move.cord],
+    cord,
     to: move.to,
     now: judge.hall.currents(move.to.branch.strip),
     after: rules.currents_after(judge.hall, move),
+    risk: supplies.risk_of_unplugging(judge.hall, cord),
   })
 }
 
@@ -57,7 +67,7 @@ pub fn Advice.describe(self) -> Text {
     :move(suggestion) => suggestion.describe()
     :no_move([]) => "no move: none lowers a strip's highest phase within the rules"
     :no_move(overloaded) => {
-      names = overloaded.map(branch => "branch {branch.name} of strip {branch.strip}").join(", ")
+      names = overloaded.map(branch_name).join(", ")
       "no move: OVER THE BREAKER RATING: {names}"
     }
     :map_unavailable(reason) => "no advice: the outlet map is unavailable: {reason}"
@@ -68,9 +78,18 @@ pub fn Advice.describe(self) -> Text {
 }
 
 fn Suggestion.describe(self) -> Text {
+  caution = match @risk {
+    none => ""
+    some(:powers_off) => ". CAUTION: this is its only cord, so it will lose power"
+    some(:overloads(branch)) =>
+      ". CAUTION: while it's unplugged, {branch_name(branch)} may exceed its rating"
+  }
+
   "move {@cord.server} from {place(@cord.outlet)} to {place(@to)}: "
-    + "strip {@to.branch.strip} goes from {in_amps(@now)} to {in_amps(@after)}"
+    + "strip {@to.branch.strip} goes from {in_amps(@now)} to {in_amps(@after)}{caution}"
 }
+
+fn branch_name(branch: Branch) -> Text { "branch {branch.name} of strip {branch.strip}" }
 
 fn place(outlet: Outlet) -> Text {
   "{outlet.name} (branch {outlet.branch.name}, {outlet.branch.phase.label})"

@@ -29,3 +29,10 @@ test "a reading has to match the map" {
   expect advice_for("A1x A1y A2x", "A1x 2 web, A1y 2 db, A2x 0, B2x 1 web")
     == "no advice: outlet B2x isn't in the map"
 }
+
+test "a move that's risky while the cord is out says so" {
+  expect advice_for("A1x A1y A2x", "A1x 2 web, A1y 2 db, A2x 0")
+    .ends_with("2/2/0 A. CAUTION: this is its only cord, so it will lose power")
+  expect advice_for("A1x A1y A2x B3x", "A1x 2 web, A1y 2 db, A2x 0, B3x 9 web")
+    .ends_with("2/2/0 A. CAUTION: while it's unplugged, branch 3 of strip B may exceed its rating")
+}

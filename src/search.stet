@@ -1,8 +1,9 @@
 // Picks the best of the moves that the rules allow.
+import ./risks { Supplies }
 import ./rules { Judge, Move }
 import ./wiring { Branch, Outlet }
 
-pub fn best_move(judge: Judge, free: [Outlet]) -> Move? {
+pub fn best_move(judge: Judge, supplies: Supplies, free: [Outlet]) -> Move? {
   claim if result is some(move) {
     rules.keeps_rules(judge.hall.cords, move) and free.has(move.to)
   }
@@ -14,7 +15,10 @@ pub fn best_move(judge: Judge, free: [Outlet]) -> Move? {
     for at in outlets {
       move = Move { cord: index, to: free[at] }
       if not judge.allows(move) { continue }
-      if best is some(rival) and rank(judge, rival) <= rank(judge, move) { continue }
+      if best is some(rival) and rank(judge, supplies, rival) <= rank(judge, supplies, move) {
+        continue
+      }
+
       best = move
     }
   }
@@ -32,8 +36,11 @@ fn targets_by_strip(free: [Outlet]) -> Map<Text, List<Size>> {
   targets
 }
 
-// Lower is better: the busiest strip, then the lowest peak, and then the most even phases.
-fn rank(judge: Judge, move: Move) -> (F64, F64, F64) {
+// Lower is better: a move with no risk, then the busiest strip, then the lowest peak, and then the
+// most even phases.
+fn rank(judge: Judge, supplies: Supplies, move: Move) -> (Bool, F64, F64, F64) {
+  is_risky = supplies.risk_of_unplugging(judge.hall, judge.hall.cords[move.cord]) is not none
+  now = judge.hall.currents(move.to.branch.strip)
   after = rules.currents_after(judge.hall, move)
-  (-judge.hall.currents(move.to.branch.strip).highest(), after.highest(), -after.lowest())
+  (is_risky, -now.highest(), after.highest(), -after.lowest())
 }

@@ -3,9 +3,14 @@ import ./phases { Phase }
 import ./samples { cord, outlet, wired }
 import ./wiring { Cord }
 
+fn search(cords: [Cord], free: [Outlet]) -> Move? {
+  hall = wired(cords)
+  best_move(Judge.new(hall), Supplies.of(hall), free)
+}
+
 // The best move, as the names of its two outlets.
 fn best(cords: [Cord], free: [Str]) -> Text {
-  move = best_move(Judge.new(wired(cords)), free.map(name => outlet(name))) else return "none"
+  move = search(cords, free.map(name => outlet(name))) else return "none"
   "{cords[move.cord].outlet.name} {move.to.name}"
 }
 
@@ -42,6 +47,16 @@ test "a full branch is passed over for another on the same phase" {
   expect best(cords, ["A1y", "A4x"]) == "A2x A4x"
 }
 
+test "a move with no risk comes before a better one that powers a server off" {
+  cords = [
+    cord("db", "A1x", 3),
+    cord("app", "A1y", 3),
+    cord("web", "A1z", 1),
+    cord("web", "B2x", 1),
+  ]
+  expect best(cords, ["A3x"]) == "A1z A3x"
+}
+
 // A slow model, written from the spec. It makes each move, and adds everything up again.
 
 fn drawn(cords: [Cord], counts: fn(Branch) -> Bool) -> Int {
@@ -53,7 +68,7 @@ fn phase_totals(cords: [Cord], strip: Str) -> List<Int> {
 }
 
 // None if the move is forbidden, and otherwise lower is better.
-fn model_score(cords: [Cord], index: Int, to: Outlet) -> (Int, Int, Int)? {
+fn model_score(cords: [Cord], index: Int, to: Outlet) -> (Bool, Int, Int, Int)? {
   mover = cords[index]
   if mover.outlet.branch.strip != to.branch.strip { return none }
 
@@ -72,7 +87,17 @@ fn model_score(cords: [Cord], index: Int, to: Outlet) -> (Int, Int, Int)? {
     if drawn(after, on => on == branch) > branch.rating.units { return none }
   }
 
-  (-was[2], now[2], -now[0])
+  var others = copy cords
+  _ = others.remove(index)
+  others.retain(other => other.server == mover.server)
+  is_risky = others.is_empty() or others.any(other => {
+    var meanwhile = copy cords
+    meanwhile[index].outlet = other.outlet
+    branch = other.outlet.branch
+    branch != mover.outlet.branch and drawn(meanwhile, on => on == branch) > branch.rating.units
+  })
+
+  (is_risky, -was[2], now[2], -now[0])
 }
 
 // Few of each, so that ties, shared servers and full branches are common.
@@ -91,12 +116,12 @@ fn expect_same_as_model(sockets: [Socket]) {
     }
   }
 
-  var scores = List<(Int, Int, Int)>()
+  var scores = List<(Bool, Int, Int, Int)>()
   for index in 0..cords.size {
     scores.append(free.filter_map(to => model_score(cords, index, to)))
   }
 
-  match best_move(Judge.new(wired(cords)), free) {
+  match search(cords, free) {
     some(move) =>
       expect not scores.is_empty() and model_score(cords, move.cord, move.to) == scores.min()
     none => expect scores.is_empty()
