@@ -12,3 +12,14 @@
 4. After a move, no branch is over its breaker rating.
 5. Nothing is suggested while the outlet map is unavailable.
 6. A cord is only sent to a free outlet of its own strip.
+
+## Other rules
+- Of the allowed moves, those with no caution come first, then those on the strip with the highest peak, then the lowest new peak, and then the highest new lowest phase. A tie goes to the outlets that come first in the map.
+- A cord is assumed to draw the same current after it's moved. Any gain counts, even a milliamp.
+- If two phases share a strip's peak, no single move lowers it, so that strip gets none.
+- A server whose cords already share a phase doesn't stop other servers' cords from being moved.
+- When there's no move, the line names any branches that are over their ratings.
+- An outlet that draws current with no server named spoils its reading, since it may be some server's other cord. An outlet with a server and 0 A isn't free.
+- Names are compared exactly, so `web` and `Web` are different servers.
+- Once the map has loaded, an edit to its file takes effect only when the library or the advisor restarts. Until it has loaded, each reading tries again.
+- The library has 5 seconds to answer. One that hangs isn't killed, and the map is unavailable until it answers or dies.
