@@ -56,5 +56,3 @@ pub proof fn adding_is_exact(a: Milliamps, b: Milliamps) { claim F64(a) + F64(b)
 pub proof fn subtracting_is_exact(a: Milliamps, b: Milliamps) {
   claim F64(a) - F64(b) == F64(a - b)
 }
-
-pub proof fn comparing_is_exact(a: Milliamps, b: Milliamps) { claim (F64(a) < F64(b)) == (a < b) }
