@@ -1,3 +1,5 @@
+import sim
+
 test "the real library gives each outlet's branch and phase" {
   outlets = layout(open(grants.readable("testdata/hall")))
   expect outlets.keys() == ["A1", "A2", "A3", "A4", "A5", "A6"]
@@ -14,7 +16,21 @@ test "a map with a mistake is unavailable" {
 
 test "the map is unavailable only until the library answers again" {
   map = open(grants.readable("testdata/hall"))
-  MapLibrary.feeds.answer_next(each(:timed_out, :malformed))
+  MapLibrary.feeds.answer_next(each(:timed_out, :canceled, :malformed))
   expect layout(map) fails Unavailable { .. }
+  expect layout(map).size == 6
+}
+
+// test/faulty_library.py does this from Python, and tries ratings too, which no Feed here can hold.
+test "one phase that isn't among the three makes the map unavailable" {
+  sim.allow_panics(1)
+  map = open(grants.readable("testdata/hall"))
+  good = Feed { strip: "A", branch: "B1", phase: "L1", rating: 16 }
+  bad = Feed { ..good, branch: "B2", phase: each("L4", "l1", "") }
+  MapLibrary.feeds.answer_next(:ok(Map.of_pairs([("A1", good), ("A2", bad)])))
+  expect layout(map) fails Unavailable {
+    reason: "the library crashed, or gave an impossible answer",
+  }
+
   expect layout(map).size == 6
 }

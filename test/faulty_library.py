@@ -1,0 +1,84 @@
+#!/usr/bin/env python3
+"""Runs a copy of the advisor whose library gives answers that the real one never would."""
+import os
+import shutil
+import signal
+import subprocess
+from decimal import Decimal
+from pathlib import Path
+
+READING = "A1 3 web\nA2 4 db\nA3 1 web\nA4 1 db\nA5 0\nA6 0\nend\n"
+MOVE = "move web from A1 (branch B1, L1) to A5 (branch B3, L3): strip A goes from 7/2/0 A to 4/2/3 A"
+NO_MOVE = "no move: none lowers a strip's highest phase within the rules"
+BAD_PHASE = "no advice: the outlet map is unavailable: the library crashed, or gave an impossible answer"
+BAD_RATING = "no advice: the outlet map is unavailable: the library gave an impossible answer"
+
+# This goes at the end of the library. On each call, the file named fault says which fields of
+# which branches to get wrong.
+FAULTY_LIBRARY = """
+class FaultyMap(OutletMap):
+    def branch_of(self, outlet):
+        branch = super().branch_of(outlet)
+        return branch._replace(**self.fault().get(branch.name, {}))
+
+    def phase_of(self, outlet):
+        return self.branch_of(outlet).phase
+
+def load(path, real_load=load):
+    from pathlib import Path
+    faulty = FaultyMap(real_load(path)._branches)
+    faulty.fault = lambda: eval(Path(path).with_name("fault").read_text())
+    return faulty
+"""
+
+
+def copy_with_faulty_library():
+    shutil.copy(os.environ["PROGRAM"], "main")
+    shutil.copytree(os.environ["PROGRAM"] + ".foreign", "main.foreign", symlinks=True)
+    [library] = Path("main.foreign").glob("*/project/outletmap.py")
+    library.write_text(library.read_text() + FAULTY_LIBRARY)
+    shutil.rmtree(library.with_name("__pycache__"), ignore_errors=True)
+
+
+def expect(fault, expected):
+    Path("hall/fault").write_text(repr(fault))
+    advisor.stdin.write(READING)
+    advisor.stdin.flush()
+    answer = advisor.stdout.readline().rstrip("\n").partition(": ")[2]
+    assert answer == expected, "with %r, got %r, and not %r" % (fault, answer, expected)
+
+
+def give_up(*_):
+    raise TimeoutError("the advisor is stuck")
+
+
+signal.signal(signal.SIGALRM, give_up)
+signal.alarm(120)
+copy_with_faulty_library()
+os.mkdir("hall")
+Path("hall/outlets.map").write_text("A B1 L1 16 A1 A2\nA B2 L2 16 A3 A4\nA B3 L3 16 A5 A6\n")
+advisor = subprocess.Popen(["./main", "hall"], stdin=subprocess.PIPE, stdout=subprocess.PIPE, text=True)
+try:
+    expect({}, MOVE)
+
+    # One wrong branch spoils the whole map, even if the move wouldn't touch it, and for that
+    # reading alone.
+    for branch in ["B1", "B2", "B3"]:
+        for phase in ["L4", "L0", "l3", "L3 ", "", None]:
+            expect({branch: {"phase": phase}}, BAD_PHASE)
+            expect({}, MOVE)
+
+        # Rounding 2.9996 up would let the 3 A cord onto B3.
+        for rating in ["-0.001", "1000.001", "2.9996", "1e30", "NaN", "Infinity"]:
+            expect({branch: {"rating": Decimal(rating)}}, BAD_RATING)
+            expect({}, MOVE)
+
+    # A rating that's in range is believed, to the milliamp.
+    expect({"B3": {"rating": Decimal("1000")}}, MOVE)
+    expect({"B3": {"rating": Decimal("3")}}, MOVE)
+    expect({"B3": {"rating": Decimal("2.999")}}, NO_MOVE)
+
+    advisor.stdin.close()
+    assert advisor.wait() == 0
+finally:
+    advisor.kill()
