@@ -30,7 +30,8 @@ pub fn advise(layout: Layout, reading: Reading) -> Advice {
   }
 
   var hall = Wiring.new(), free = List<Outlet>()
-  for name, outlet in layout {
+  for name, branch in layout {
+    outlet = Outlet { name, branch }
     match reading.get(name) {
       some(:powers(server, current)) => hall.plug(Cord { server, outlet, current })
       some(:free) => free.push(outlet)

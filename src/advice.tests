@@ -2,7 +2,7 @@ import ./samples { outlet }
 
 // The advice for a reading, given as lines with commas between them.
 fn advice_for(outlets: Str, lines: Str) -> Text {
-  layout = Map.of(outlets.words().list(), name => (copy name, outlet(name)))
+  layout = Map.of(outlets.words().list(), name => (copy name, outlet(name).branch))
   var parser = readings.Parser.new()
   for line in lines.split(',') { _ = parser.add(line) }
   some(:complete(reading)) = parser.add("end") else panic("the test's reading is valid")

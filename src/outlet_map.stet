@@ -4,7 +4,7 @@ import grants
 import reopen
 import tasks
 import ./phases { Amps, Phase }
-import ./wiring { Branch, Outlet }
+import ./wiring { Branch }
 
 pub foreign type OutletMap
 
@@ -23,8 +23,8 @@ pub port MapLibrary {
     }
 }
 
-// Every outlet, by its name.
-pub type Layout = Map<Text, Outlet>
+// The branch of every outlet, by the outlet's name.
+pub type Layout = Map<Text, Branch>
 
 pub data Unavailable { reason: Text }
 
@@ -42,17 +42,14 @@ pub fn layout(map: OutletMap) -> Layout {
 
 fn ask_library(map: OutletMap) -> Layout {
   match map.feeds() {
-    :ok(feeds) => Map.of_pairs(feeds.map((name, feed) => (name, outlet_of(name, feed))))
+    :ok(feeds) => Map.of_pairs(feeds.map((name, feed) => (name, branch_of(feed))))
     :failed(error) => fail Unavailable { reason: error.message }
     :malformed => fail Unavailable { reason: "the library gave an impossible answer" }
     :timed_out | :canceled => fail Unavailable { reason: "the library didn't answer in time" }
   }
 }
 
-fn outlet_of(name: Str, feed: Feed) -> Outlet {
+fn branch_of(feed: Feed) -> Branch {
   phase = Phase.from_label(feed.phase) else panic("the guarded claim has checked the phase")
-  Outlet {
-    name,
-    branch: Branch { strip: feed.strip, name: feed.branch, phase, rating: feed.rating },
-  }
+  Branch { strip: feed.strip, name: feed.branch, phase, rating: feed.rating }
 }

@@ -3,8 +3,7 @@ import sim
 test "the real library gives each outlet's branch and phase" {
   outlets = layout(open(grants.readable("testdata/hall")))
   expect outlets.keys() == ["A1", "A2", "A3", "A4", "A5", "A6"]
-  expect outlets.get("A5")
-    == Outlet { name: "A5", branch: Branch { strip: "A", name: "B3", phase: :l3, rating: 12.8 } }
+  expect outlets.get("A5") == Branch { strip: "A", name: "B3", phase: :l3, rating: 12.8 }
 }
 
 test "a map with a mistake is unavailable" {
