@@ -3,7 +3,7 @@ import ./outlet_map { Layout }
 import ./phases { PhaseCurrents }
 import ./readings { Mistake, Reading }
 import ./risks { Risk, Supplies }
-import ./rules { Judge }
+import ./rules { Judge, Move }
 import ./search
 import ./wiring { Branch, Cord, Outlet, Wiring }
 
@@ -24,13 +24,54 @@ pub type Advice =
   | unknown_outlet(Text)
   | missing_outlet(Text)
 
+// The reading has a line for every outlet in the map, and for no other.
+pub spec fn matches(layout: Layout, reading: Reading) -> Bool {
+  every name: Text { layout.has(name) == reading.has(name) }
+}
+
+// Every cord in the reading, idle or not, on the branch that the map gives its outlet.
+pub spec fn cords_of(layout: Layout, reading: Reading) -> [Cord] {
+  cords_in(layout.entry_list(), reading)
+}
+
+spec fn cords_in(outlets: [MapEntry<Text, Branch>], reading: Reading) -> [Cord] {
+  outlets.filter_map(entry => match reading.get(entry.key) {
+    some(:powers(server, current)) => Cord {
+      server,
+      outlet: Outlet { name: entry.key, branch: entry.value },
+      current,
+    }
+    some(:free) | none => none
+  })
+}
+
+// The map has this outlet on this branch, and the reading shows no cord in it.
+pub spec fn is_free(layout: Layout, reading: Reading, outlet: Outlet) -> Bool {
+  layout.get(outlet.name) == outlet.branch and reading.get(outlet.name) is some(:free)
+}
+
+// It moves one of these cords, by the rules.
+pub spec fn Suggestion.is_right_for(self, cords: [Cord]) -> Bool {
+  any at in 0..cords.size {
+    cords[at] == @cord and rules.keeps_rules(cords, Move { cord: at, to: @to })
+  }
+}
+
 pub fn advise(layout: Layout, reading: Reading) -> Advice {
+  claim (result is :move(_) | :no_move(_)) == matches(layout, reading)
+  claim if result is :move(suggestion) {
+    suggestion.is_right_for(cords_of(layout, reading)) and is_free(layout, reading, suggestion.to)
+  }
+
   for name, _ in reading {
     if not layout.has(name) { return :unknown_outlet(name) }
   }
 
   var hall = Wiring.new(), free = List<Outlet>()
   for name, branch in layout {
+    invariant hall.cords + cords_in(_rest.entry_list(), reading) == cords_of(layout, reading)
+    invariant every outlet in free { is_free(layout, reading, outlet) }
+
     outlet = Outlet { name, branch }
     match reading.get(name) {
       some(:powers(server, current)) => hall.plug(Cord { server, outlet, current })
@@ -40,15 +81,14 @@ pub fn advise(layout: Layout, reading: Reading) -> Advice {
     }
   }
 
+  prove hall.cords == cords_of(layout, reading)
   suggest(Judge.new(hall), free)
 }
 
 fn suggest(judge: Judge, free: [Outlet]) -> Advice {
+  claim result is :move(_) | :no_move(_)
   claim if result is :move(suggestion) {
-    free.has(suggestion.to) and any at in 0..judge.hall.cords.size {
-      judge.hall.cords[at] == suggestion.cord
-        and rules.keeps_rules(judge.hall.cords, rules.Move { cord: at, to: suggestion.to })
-    }
+    suggestion.is_right_for(judge.hall.cords) and free.has(suggestion.to)
   }
 
   supplies = Supplies.of(judge.hall)
