@@ -5,7 +5,7 @@ import ./readings { Mistake, Reading }
 import ./risks { Risk, Supplies }
 import ./rules { Judge, Move }
 import ./search
-import ./wiring { Branch, Cord, Outlet, Wiring }
+import ./wiring { Branch, Cord, Outlet, Wiring, branch_load, phase_load }
 
 // `now` and `after` are the currents of the cord's strip.
 pub data Suggestion {
@@ -50,17 +50,35 @@ pub spec fn is_free(layout: Layout, reading: Reading, outlet: Outlet) -> Bool {
   layout.get(outlet.name) == outlet.branch and reading.get(outlet.name) is some(:free)
 }
 
-// It moves one of these cords, by the rules.
+// It moves one of these cords by the rules, and shows the strip's true currents before and after.
 pub spec fn Suggestion.is_right_for(self, cords: [Cord]) -> Bool {
   any at in 0..cords.size {
-    cords[at] == @cord and rules.keeps_rules(cords, Move { cord: at, to: @to })
+    move = Move { cord: at, to: @to }
+    cords[at] == @cord
+      and rules.keeps_rules(cords, move)
+      and are_currents_of(@now, cords, @to.branch.strip)
+      and are_currents_of(@after, rules.moved(cords, move), @to.branch.strip)
   }
+}
+
+// This names the fields that are printed, and doesn't trust `PhaseCurrents.on` to pick them.
+spec fn are_currents_of(shown: PhaseCurrents, cords: [Cord], strip: Text) -> Bool {
+  shown.l1 == F64(phase_load(cords, strip, :l1))
+    and shown.l2 == F64(phase_load(cords, strip, :l2))
+    and shown.l3 == F64(phase_load(cords, strip, :l3))
 }
 
 pub fn advise(layout: Layout, reading: Reading) -> Advice {
   claim (result is :move(_) | :no_move(_)) == matches(layout, reading)
   claim if result is :move(suggestion) {
     suggestion.is_right_for(cords_of(layout, reading)) and is_free(layout, reading, suggestion.to)
+  }
+
+  claim if result is :no_move(overloaded) {
+    every branch: Branch {
+      overloaded.has(branch)
+        == (branch_load(cords_of(layout, reading), branch) > branch.rating.units)
+    }
   }
 
   for name, _ in reading {
@@ -90,6 +108,8 @@ fn suggest(judge: Judge, free: [Outlet]) -> Advice {
   claim if result is :move(suggestion) {
     suggestion.is_right_for(judge.hall.cords) and free.has(suggestion.to)
   }
+
+  claim if result is :no_move(overloaded) { overloaded == judge.overloaded }
 
   supplies = Supplies.of(judge.hall)
   move = search.best_move(judge, supplies, free) else return :no_move(judge.overloaded)
