@@ -1,7 +1,7 @@
 // Turns a layout and a reading into one line of advice.
 import ./outlet_map { Layout }
 import ./phases { PhaseCurrents }
-import ./readings { Mistake, Reading }
+import ./readings { Mistake, Reading, Usage }
 import ./risks { Risk, Supplies }
 import ./rules { Judge, Move }
 import ./search
@@ -160,4 +160,34 @@ fn in_amps(currents: PhaseCurrents) -> Text {
   amps = currents / 1000
   [amps.l1, amps.l2, amps.l3].map(each => each.to_fixed(3).without_trailing_zeros()).join("/")
     + " A"
+}
+
+// What these two claim is read straight from the map and the reading, so that a slip in `cords_of`
+// or in the rules would show.
+
+pub proof fn the_cord_is_where_it_says(layout: Layout, reading: Reading, suggestion: Suggestion) {
+  require suggestion.is_right_for(cords_of(layout, reading))
+
+  spec cord = suggestion.cord
+  claim layout.get(cord.outlet.name) == cord.outlet.branch
+  claim reading.get(cord.outlet.name) == Usage.powers(cord.server, cord.current)
+}
+
+// No outlet on the new phase, on any strip, has a cord of the same server.
+pub proof fn no_server_doubles_up(
+  layout: Layout,
+  reading: Reading,
+  suggestion: Suggestion,
+  outlet: Text,
+) {
+  require suggestion.is_right_for(cords_of(layout, reading))
+  require reading.get(outlet) is some(:powers(server, _)) and server == suggestion.cord.server
+  claim layout.get(outlet)?.phase != suggestion.to.branch.phase
+
+  if layout.get(outlet) is some(branch) and reading.get(outlet) is some(:powers(server, current)) {
+    cords = cords_of(layout, reading)
+    prove cords.has(Cord { server, outlet: Outlet { name: outlet, branch }, current })
+    prove wiring.cords_on(cords, server, branch.phase) > 0
+    prove wiring.cords_on(cords, server, suggestion.to.branch.phase) == 0
+  }
 }
