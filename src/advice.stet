@@ -74,6 +74,12 @@ pub fn advise(layout: Layout, reading: Reading) -> Advice {
     suggestion.is_right_for(cords_of(layout, reading)) and is_free(layout, reading, suggestion.to)
   }
 
+  claim if result is :no_move(_) {
+    every move: Move {
+      not (rules.keeps_rules(cords_of(layout, reading), move) and is_free(layout, reading, move.to))
+    }
+  }
+
   claim if result is :no_move(overloaded) {
     every branch: Branch {
       overloaded.has(branch)
@@ -89,6 +95,10 @@ pub fn advise(layout: Layout, reading: Reading) -> Advice {
   for name, branch in layout {
     invariant hall.cords + cords_in(_rest.entry_list(), reading) == cords_of(layout, reading)
     invariant every outlet in free { is_free(layout, reading, outlet) }
+
+    invariant every outlet: Outlet {
+      if is_free(layout, reading, outlet) and not _rest.has(outlet.name) { free.has(outlet) }
+    }
 
     outlet = Outlet { name, branch }
     match reading.get(name) {
@@ -110,6 +120,9 @@ fn suggest(judge: Judge, free: [Outlet]) -> Advice {
   }
 
   claim if result is :no_move(overloaded) { overloaded == judge.overloaded }
+  claim if result is :no_move(_) {
+    every cord in 0..judge.hall.cords.size { search.has_no_move(judge.hall.cords, cord, free) }
+  }
 
   supplies = Supplies.of(judge.hall)
   move = search.best_move(judge, supplies, free) else return :no_move(judge.overloaded)

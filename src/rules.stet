@@ -166,3 +166,8 @@ pub proof fn no_strip_is_worse_off(cords: [Cord], move: Move, strip: Text) {
   require keeps_rules(cords, move)
   claim peak(moved(cords, move), strip) <= peak(cords, strip)
 }
+
+pub proof fn only_the_branch_matters(cords: [Cord], cord: Size, one: Outlet, other: Outlet) {
+  require one.branch == other.branch
+  claim keeps_rules(cords, Move { cord, to: one }) == keeps_rules(cords, Move { cord, to: other })
+}

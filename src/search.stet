@@ -1,18 +1,42 @@
 // Picks the best of the moves that the rules allow.
 import ./risks { Supplies }
 import ./rules { Judge, Move }
-import ./wiring { Branch, Outlet }
+import ./wiring { Branch, Cord, Outlet }
+
+// The rules let this cord go to none of these outlets.
+pub spec fn has_no_move(cords: [Cord], cord: Size, free: [Outlet]) -> Bool {
+  every to in free { not rules.keeps_rules(cords, Move { cord, to }) }
+}
 
 pub fn best_move(judge: Judge, supplies: Supplies, free: [Outlet]) -> Move? {
   claim if result is some(move) {
     rules.keeps_rules(judge.hall.cords, move) and free.has(move.to)
   }
 
+  claim if result is none {
+    every cord in 0..judge.hall.cords.size { has_no_move(judge.hall.cords, cord, free) }
+  }
+
   targets = targets_by_strip(free)
   var best: Move? = none
   for index, cord in judge.hall.cords {
+    invariant if best is none {
+      every done in 0..index { has_no_move(judge.hall.cords, done, free) }
+    }
+
     outlets = targets.get(cord.outlet.branch.strip) else continue
-    for at in outlets {
+    for tried, at in outlets {
+      invariant if best is none {
+        every done in 0..index { has_no_move(judge.hall.cords, done, free) }
+      }
+
+      invariant if best is none {
+        every done in outlets[..tried] {
+          done < free.size
+            and not rules.keeps_rules(judge.hall.cords, Move { cord: index, to: free[done] })
+        }
+      }
+
       move = Move { cord: index, to: free[at] }
       if not judge.allows(move) { continue }
       if best is some(rival) and rank(judge, supplies, rival) <= rank(judge, supplies, move) {
@@ -21,6 +45,16 @@ pub fn best_move(judge: Judge, supplies: Supplies, free: [Outlet]) -> Move? {
 
       best = move
     }
+
+    prove every to in free {
+      if best is none {
+        not rules.keeps_rules(judge.hall.cords, Move { cord: index, to })
+      }
+    } by {
+      if outlets.first_where(at => at < free.size and free[at].branch == to.branch) is some(at) {
+        rules.only_the_branch_matters(judge.hall.cords, index, free[at], to)
+      }
+    }
   }
 
   best
@@ -28,6 +62,11 @@ pub fn best_move(judge: Judge, supplies: Supplies, free: [Outlet]) -> Move? {
 
 // The position of each branch's first free outlet. Its other outlets would do no better.
 fn targets_by_strip(free: [Outlet]) -> Map<Text, List<Size>> {
+  claim every outlet in free {
+    result.get(outlet.branch.strip) is some(positions)
+      and any at in positions { at < free.size and free[at].branch == outlet.branch }
+  }
+
   var targets = Map<Text, List<Size>>(), seen = Set<Branch>()
   for at, outlet in free {
     if seen.add(outlet.branch) { targets.get_or_insert(outlet.branch.strip, []).push(at) }
