@@ -1,12 +1,19 @@
+import random
+import ./model
+import ./phases { Amps, Phase }
 import ./samples { outlet }
+
+fn reading_of(lines: [Text]) -> Reading {
+  var parser = readings.Parser.new()
+  for line in lines { _ = parser.add(line) }
+  some(:complete(reading)) = parser.add("end") else panic("the test's reading is valid")
+  reading
+}
 
 // The advice for a reading, given as lines with commas between them.
 fn advice_for(outlets: Str, lines: Str) -> Text {
   layout = Map.of(outlets.words().list(), name => (copy name, outlet(name).branch))
-  var parser = readings.Parser.new()
-  for line in lines.split(',') { _ = parser.add(line) }
-  some(:complete(reading)) = parser.add("end") else panic("the test's reading is valid")
-  advise(layout, reading).describe()
+  advise(layout, reading_of(lines.split(',').map(line => copy line))).describe()
 }
 
 expect advice_for("A1x A1y A2x A2y A3x", "A3x 0, A1x 2.5 web, A1y 4.125 db, A2x 1 web, A2y 1 db")
@@ -35,4 +42,69 @@ test "a move that's risky while the cord is out says so" {
     .ends_with("2/2/0 A. CAUTION: this is its only cord, so it will lose power")
   expect advice_for("A1x A1y A2x B3x", "A1x 2 web, A1y 2 db, A2x 0, B3x 9 web")
     .ends_with("2/2/0 A. CAUTION: while it's unplugged, branch 3 of strip B may exceed its rating")
+}
+
+// A hall, as the advisor is given it and as the model is.
+data DrawnHall { layout: Layout, lines: List<Text>, cords: List<Cord>, free: List<Outlet> }
+
+fn amps(milliamps: Int) -> Amps { Amps(phases.Thousandths.units(milliamps)) }
+
+// Mostly whole amps, so that ties, idle cords and branches that are just full are common.
+fn draw_milliamps(edit rng: random.Rng, below: Int) -> Int {
+  1000 * rng.below(below) + if rng.below(6) == 0 { [1, 250, 999][rng.below(3)] } else { 0 }
+}
+
+fn draw_hall(edit rng: random.Rng) -> DrawnHall {
+  // The two strips have the same names for their branches, but not the same phases or ratings.
+  var branches = List<Branch>()
+  for strip in ["A", "B"] {
+    for name in ["B1", "B2", "B3", "B4"] {
+      rating = amps(7000 + draw_milliamps(edit rng, 10))
+      branches.push(Branch { strip, name, phase: Phase.all[rng.below(3)], rating })
+    }
+  }
+
+  var hall = DrawnHall { layout: Map(), lines: [], cords: [], free: [] }
+  for number in reverse 0..rng.below(24) {
+    at = Outlet { name: "o{number}", branch: branches[rng.below(branches.size)] }
+    hall.layout[at.name] = at.branch
+    if rng.below(4) == 0 {
+      hall.lines.push("{at.name} 0")
+      hall.free.push(at)
+    } else {
+      server = "s{rng.below(8)}"
+      milliamps = draw_milliamps(edit rng, 6)
+      hall.lines.push("{at.name} {model.amps_text(milliamps)} {server}")
+      hall.cords.push(Cord { server, outlet: at, current: amps(milliamps) })
+    }
+  }
+
+  rng.shuffle(edit hall.lines)
+  hall
+}
+
+// Goes from the feed's text to the line that's printed, and returns that.
+fn expect_same_as_model(hall: DrawnHall) -> Text {
+  line = advise(hall.layout, reading_of(hall.lines)).describe()
+  expect line == model.advice(hall.cords, hall.free)
+  line
+}
+
+test "the advice is the model's, word for word" (seed: u64) {
+  var rng = random.new(seed)
+  _ = expect_same_as_model(draw_hall(edit rng))
+}
+
+test "the drawn halls reach every kind of advice" {
+  var rng = random.new(1), lines = List<Text>()
+  for _ in 0..2000 { lines.push(expect_same_as_model(draw_hall(edit rng))) }
+  for ending in [" A", "lose power", "exceed its rating", "within the rules", "of strip B"] {
+    expect lines.count(line => line.ends_with(ending)) >= 20
+  }
+}
+
+test "a reading with any one line left out gets no advice" (seed: u64) {
+  var rng = random.new(seed), hall = draw_hall(edit rng)
+  lost = hall.lines.pop() else return
+  expect advise(hall.layout, reading_of(hall.lines)) == :missing_outlet(lost.cut(' ').0)
 }

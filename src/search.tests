@@ -1,5 +1,6 @@
 import random
-import ./phases { Phase }
+import ./model
+import ./phases
 import ./samples { cord, outlet, wired }
 import ./wiring { Cord }
 
@@ -57,49 +58,6 @@ test "a move with no risk comes before a better one that powers a server off" {
   expect best(cords, ["A3x"]) == "A1z A3x"
 }
 
-// A slow model, written from the spec. It makes each move, and adds everything up again.
-
-fn drawn(cords: [Cord], counts: fn(Branch) -> Bool) -> Int {
-  cords.filter(each => counts(each.outlet.branch)).sum(each => each.current.units)
-}
-
-fn phase_totals(cords: [Cord], strip: Str) -> List<Int> {
-  Phase.all.map(phase => drawn(cords, on => on.strip == strip and on.phase == phase)).sorted()
-}
-
-// None if the move is forbidden, and otherwise lower is better.
-fn model_score(cords: [Cord], index: Int, to: Outlet) -> (Bool, Int, Int, Int)? {
-  mover = cords[index]
-  if mover.outlet.branch.strip != to.branch.strip { return none }
-
-  var after = copy cords
-  after[index].outlet = to
-  was = phase_totals(cords, to.branch.strip)
-  now = phase_totals(after, to.branch.strip)
-  if now[2] >= was[2] or now.sum() != was.sum() { return none }
-
-  for at, other in after {
-    branch = other.outlet.branch
-    if at != index and other.server == mover.server and branch.phase == to.branch.phase {
-      return none
-    }
-
-    if drawn(after, on => on == branch) > branch.rating.units { return none }
-  }
-
-  var others = copy cords
-  _ = others.remove(index)
-  others.retain(other => other.server == mover.server)
-  is_risky = others.is_empty() or others.any(other => {
-    var meanwhile = copy cords
-    meanwhile[index].outlet = other.outlet
-    branch = other.outlet.branch
-    branch != mover.outlet.branch and drawn(meanwhile, on => on == branch) > branch.rating.units
-  })
-
-  (is_risky, -was[2], now[2], -now[0])
-}
-
 // Few of each, so that ties, shared servers and full branches are common.
 type Digit = Int where 1 <= it <= 4
 type Server = Int where 0 <= it <= 7
@@ -118,12 +76,12 @@ fn expect_same_as_model(sockets: [Socket]) {
 
   var scores = List<(Bool, Int, Int, Int)>()
   for index in 0..cords.size {
-    scores.append(free.filter_map(to => model_score(cords, index, to)))
+    scores.append(free.filter_map(to => model.score(cords, index, to)))
   }
 
   match search(cords, free) {
     some(move) =>
-      expect not scores.is_empty() and model_score(cords, move.cord, move.to) == scores.min()
+      expect not scores.is_empty() and model.score(cords, move.cord, move.to) == scores.min()
     none => expect scores.is_empty()
   }
 }
