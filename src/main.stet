@@ -19,13 +19,39 @@ Options is cli.Cli { folder as "FOLDER" }
 
 // The library is asked for every reading, so that no advice comes from a map that has been lost.
 fn respond(map: OutletMap, outcome: readings.Outcome) -> Advice {
-  claim if result is :move(_) { outlet_map.layout returned _ }
+  claim outlet_map.layout.calls.size == 1
+  claim if result is not :map_unavailable(_) { outlet_map.layout returned _ }
+  claim if outcome is :complete(reading) {
+    every outlet_map.layout(_) returned layout { identical(result, advice.advise(layout, reading)) }
+  }
+
+  claim if outcome is :spoiled(_, _) { result is :bad_line(_, _) | :map_unavailable(_) }
 
   layout = outlet_map.layout(map) catch e { return :map_unavailable(e.reason) }
   match outcome {
     :complete(reading) => advice.advise(layout, reading)
     :spoiled(line, mistake) => :bad_line(line, mistake)
   }
+}
+
+fn advice_line(count: Int, given: Advice) -> Text {
+  "reading {count}: {printf.replace_control_chars(given.describe())}\n"
+}
+
+// Apart from --help, nothing else is printed, so all advice comes from `respond`.
+claim never uses Stdout except [answer, cli.read, cli.report]
+
+fn answer(map: OutletMap, count: Int, outcome: readings.Outcome) {
+  claim before io.write_stdout(line) {
+    last respond(_, asked) returned given
+      and identical(asked, outcome)
+      and line == advice_line(count, given).bytes
+  }
+
+  claim never uses Stdout except [io.write_stdout]
+  claim if succeeds { io.write_stdout.calls.size == 1 }
+
+  io.write_stdout(advice_line(count, respond(map, outcome)))
 }
 
 fn main() -> u8 {
@@ -36,8 +62,7 @@ fn main() -> u8 {
   io.each_stdin_line(line => {
     outcome = parser.add(line) else return
     count += 1
-    text = printf.replace_control_chars(respond(map, outcome).describe())
-    io.write_stdout("reading {count}: {text}\n")
+    answer(map, count, outcome)
   }) catch e {
     return io.report(1, "advisor: {e}")
   }

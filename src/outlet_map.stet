@@ -33,7 +33,25 @@ pub fn open(folder: grants.Readable) -> OutletMap {
   reopen.after_crash(() => MapLibrary.open(folder))
 }
 
+// The layout has just the library's outlets, each on the branch that the library gave it.
+pub spec fn says_the_same(branches: Layout, feeds: Map<Text, Feed>) -> Bool {
+  every name: Text {
+    branches.get(name).map(branch => Feed {
+      strip: branch.strip,
+      branch: branch.name,
+      phase: branch.phase.label,
+      rating: branch.rating,
+    }) == feeds.get(name)
+  }
+}
+
 pub fn layout(map: OutletMap) -> Layout {
+  claim if succeeds {
+    any MapLibrary.feeds(_) returned answer {
+      answer is :ok(feeds) and says_the_same(result, feeds)
+    }
+  }
+
   // A crash during the call is a panic, and so is an answer that breaks the guarded claim.
   tasks.isolated(() => ask_library(map)) catch tasks.StopReport(_) {
     fail Unavailable { reason: "the library crashed, or gave an impossible answer" }
@@ -41,6 +59,12 @@ pub fn layout(map: OutletMap) -> Layout {
 }
 
 fn ask_library(map: OutletMap) -> Layout {
+  claim if succeeds {
+    any MapLibrary.feeds(_) returned answer {
+      answer is :ok(feeds) and says_the_same(result, feeds)
+    }
+  }
+
   match map.feeds() {
     :ok(feeds) => Map.of_pairs(feeds.map((name, feed) => (name, branch_of(feed))))
     :failed(error) => fail Unavailable { reason: error.message }
