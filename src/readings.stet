@@ -25,6 +25,19 @@ pub fn Parser.is_mid_reading(self) -> Bool { @pending is not none }
 
 // Returns the reading that this line ends, if it ends one.
 pub fn Parser.add(edit self, line: [u8]) -> Outcome? {
+  spec so_far = (old @pending) else :complete(Map())
+  claim if line.trim().is_empty() {
+    result is none and @pending == old @pending
+  } else if line.trim() == "end" {
+    result == so_far and @pending is none
+  } else {
+    result is none and match @pending {
+      some(:complete(now)) => so_far is :complete(was) and gains(was, line.trim(), now)
+      some(:spoiled(_, _)) => true
+      none => false
+    }
+  }
+
   @line_number += 1
   content = line.trim()
   if content.is_empty() { return none }
@@ -40,7 +53,25 @@ pub fn Parser.add(edit self, line: [u8]) -> Outcome? {
   none
 }
 
+// The words of a line give this outlet this usage. It's only free if they name no server.
+spec fn says(words: [List<u8>], outlet: Text, usage: Usage) -> Bool {
+  words.size >= 2 and words[0] == outlet.bytes and words[1].utf8() is some(amps) and match usage {
+    :free => words.size == 2 and phases.read_amps(amps) == 0
+    :powers(server, current) =>
+      words.size == 3 and phases.read_amps(amps) == current and words[2] == server.bytes
+  }
+}
+
+// The reading has gained the line's outlet, and has lost or changed nothing.
+spec fn gains(was: Reading, line: [u8], now: Reading) -> Bool {
+  now.size == was.size + 1
+    and (every outlet, usage in was { now.get(outlet) == usage })
+    and every outlet, usage in now { was.has(outlet) or says(line.word_list(), outlet, usage) }
+}
+
 fn add_outlet(edit reading: Reading, line: [u8]) {
+  claim if succeeds { gains(old reading, line, reading) }
+
   text = line.utf8() else fail Mistake.not_utf8
   words = text.words().list()
   if words.size is not 2 | 3 { fail Mistake.wrong_words }
