@@ -201,6 +201,8 @@ pub proof fn no_server_doubles_up(
     cords = cords_of(layout, reading)
     prove cords.has(Cord { server, outlet: Outlet { name: outlet, branch }, current })
     prove wiring.cords_on(cords, server, branch.phase) > 0
+
+    // The server has a cord on this outlet's phase and none on the new one, so the two differ.
     prove wiring.cords_on(cords, server, suggestion.to.branch.phase) == 0
   }
 }
