@@ -21,19 +21,26 @@ The currents are those of L1/L2/L3. For live use, pipe the meter's feed in. Each
 A bad reading or an unavailable map gets `no advice` and the reason, and the advisor carries on. It exits with 0 when the feed ends, with 1 if that's partway through a reading or input or output fails, and with 2 for a wrong command line.
 
 ## How sure it is
-**Proved,** for any set of cords, with no rounding:
-- A suggested move stays on its strip, strictly lowers that strip's highest phase current, and raises no other strip's.
+**Proved,** for any layout and any reading, counting every cord in it, idle or not, and with no rounding:
+- A suggested move takes a cord from where the reading shows it to an outlet of the same strip that the reading shows as free.
+- It strictly lowers that strip's highest phase current, and raises no other strip's.
 - It leaves each strip's total current the same.
 - It never puts a cord on a phase that another cord of its server is on. A server that could survive the loss of any one phase still can.
 - After it, no branch is over its breaker rating.
-- A move is only suggested for a reading if asking for the layout, for that same reading, succeeded.
+- The currents that are worked out for it are the strip's, before and after the move.
+- The advice is `no move` only if these rules allow none, and it then lists exactly the branches that are over their ratings.
+- The advice is a move or `no move` only if the library answered for that same reading, no line of the reading was refused, and it names just the map's outlets. Given those, it's always one of the two. The layout that's used is the one in that answer.
+- A reading holds what its lines said. None is dropped, overwritten or carried over to the next, and an outlet is free only if its line names no server.
+- Apart from `--help`, all that goes to standard output is that advice, put into words.
 
-**Checked on every answer from the library:** each outlet's phase is L1, L2 or L3, and each rating is in range. Otherwise the map counts as unavailable. Beyond that, the library is taken at its word.
+**Where the proofs stop.** They begin at the library's answer and at each line that the parser is given, and end before the advice is put into words. They don't show that the advisor never crashes. They take the library at its word, so if it gave one branch two ratings or two phases, that would count as two branches.
+
+**Checked on every answer from the library:** each outlet's phase is L1, L2 or L3, and each rating is 0 to 1000 A with at most three decimals. Otherwise the map counts as unavailable. A script tries both checks with a doctored library.
 
 **Only tested:**
-- Reading the map and the feed, and matching them up into cords and free outlets.
-- That a move is found whenever there is one, and that it's the best. Both are compared with a slow model.
-- The cautions, and the wording and numbers of each line.
-- That a crash, a hang or a bad map file counts as unavailable, and the reload afterward. A script kills the real library.
+- The Python library: reading the map file, and refusing one that lists an outlet or a branch twice.
+- That a valid line of the feed is accepted, that its amps are read as the right number, and that the main loop hands on every line and every reading.
+- That the move is the best of those allowed, the cautions, and the wording of each line, including how its numbers are written. Whole lines of advice are compared with a slow model's, on random halls.
+- That a working library counts as available, that a crash, a hang or a bad map file doesn't, and the reload afterward. A script kills the real library.
 
 A reading of 48,000 outlets takes about 0.2 s.
