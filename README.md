@@ -29,7 +29,7 @@ A bad reading or an unavailable map gets `no advice` and the reason, and the adv
 - After it, no branch is over its breaker rating.
 - The currents that are worked out for it are the strip's, before and after the move.
 - The advice is `no move` only if these rules allow none, and it then lists exactly the branches that are over their ratings.
-- The advice is a move or `no move` only if the library answered for that same reading, no line of the reading was refused, and it names just the map's outlets. Given those, it's always one of the two. The layout that's used is the one in that answer.
+- The advice is a move or `no move` if and only if asking for the layout succeeded, no line of the reading was refused, and the reading names just the map's outlets. The layout is what the library answered for that same reading.
 - A reading holds what its lines said. None is dropped, overwritten or carried over to the next, and an outlet is free only if its line names no server.
 - Apart from `--help`, all that goes to standard output is that advice, put into words.
 
