@@ -33,3 +33,20 @@ test "one phase that isn't among the three makes the map unavailable" {
 
   expect layout(map).size == 6
 }
+
+test "a branch with two ratings or two phases makes the map unavailable" {
+  map = open(grants.readable("testdata/hall"))
+  one = Feed { strip: "A", branch: "B3", phase: "L3", rating: 5 }
+  other = each(Feed { ..one, rating: 5.5 }, Feed { ..one, phase: "L1" })
+  MapLibrary.feeds.answer_next(:ok(Map.of_pairs([("A5", one), ("A6", other)])))
+  expect layout(map) fails Unavailable {
+    reason: "the library gave branch B3 of strip A more than one phase or rating",
+  }
+
+  // Another strip's B3 is another branch.
+  MapLibrary.feeds.answer_next(:ok(Map.of_pairs([
+    ("A5", one),
+    ("B6", Feed { ..other, strip: "B" }),
+  ])))
+  expect layout(map).size == 2
+}

@@ -12,14 +12,16 @@ MOVE = "move web from A1 (branch B1, L1) to A5 (branch B3, L3): strip A goes fro
 NO_MOVE = "no move: none lowers a strip's highest phase within the rules"
 BAD_PHASE = "no advice: the outlet map is unavailable: the library crashed, or gave an impossible answer"
 BAD_RATING = "no advice: the outlet map is unavailable: the library gave an impossible answer"
+SPLIT = "no advice: the outlet map is unavailable: the library gave branch B3 of strip A more than one phase or rating"
 
 # This goes at the end of the library. On each call, the file named fault says which fields of
-# which branches to get wrong.
+# which branches or outlets to get wrong.
 FAULTY_LIBRARY = """
 class FaultyMap(OutletMap):
     def branch_of(self, outlet):
         branch = super().branch_of(outlet)
-        return branch._replace(**self.fault().get(branch.name, {}))
+        fault = self.fault()
+        return branch._replace(**fault.get(branch.name, {}), **fault.get(outlet, {}))
 
     def phase_of(self, outlet):
         return self.branch_of(outlet).phase
@@ -40,9 +42,9 @@ def copy_with_faulty_library():
     shutil.rmtree(library.with_name("__pycache__"), ignore_errors=True)
 
 
-def expect(fault, expected):
+def expect(fault, expected, reading=READING):
     Path("hall/fault").write_text(repr(fault))
-    advisor.stdin.write(READING)
+    advisor.stdin.write(reading)
     advisor.stdin.flush()
     answer = advisor.stdout.readline().rstrip("\n").partition(": ")[2]
     assert answer == expected, "with %r, got %r, and not %r" % (fault, answer, expected)
@@ -77,6 +79,12 @@ try:
     expect({"B3": {"rating": Decimal("1000")}}, MOVE)
     expect({"B3": {"rating": Decimal("3")}}, MOVE)
     expect({"B3": {"rating": Decimal("2.999")}}, NO_MOVE)
+
+    # B3 carries 4 A at A6. A 3 A cord at A5 would trip its breaker, whichever rating is the true one.
+    loaded = "A1 3 web\nA2 9 db\nA3 1 web\nA4 1 db\nA5 0\nA6 4 app\nend\n"
+    expect({"A5": {"rating": Decimal("5")}, "A6": {"rating": Decimal("5.5")}}, SPLIT, loaded)
+    expect({"A6": {"phase": "L2"}}, SPLIT, loaded)
+    expect({}, MOVE)
 
     advisor.stdin.close()
     assert advisor.wait() == 0
