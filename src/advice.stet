@@ -175,8 +175,8 @@ fn in_amps(currents: PhaseCurrents) -> Text {
     + " A"
 }
 
-// What these two claim is read straight from the map and the reading, so that a slip in `cords_of`
-// or in the rules would show.
+// What these claim is read straight from the map and the reading, so that a slip in `cords_of` or
+// in the rules would show.
 
 pub proof fn the_cord_is_where_it_says(layout: Layout, reading: Reading, suggestion: Suggestion) {
   require suggestion.is_right_for(cords_of(layout, reading))
@@ -204,5 +204,24 @@ pub proof fn no_server_doubles_up(
 
     // The server has a cord on this outlet's phase and none on the new one, so the two differ.
     prove wiring.cords_on(cords, server, suggestion.to.branch.phase) == 0
+  }
+}
+
+// The milliamps through a breaker, which a technician knows by its strip and its name alone.
+spec fn breaker_load(cords: [Cord], strip: Text, name: Text) -> Int {
+  cords.sum(cord => {
+    branch = cord.outlet.branch
+    if branch.strip == strip and branch.name == name { cord.current.units } else { 0 }
+  })
+}
+
+// After a move, no breaker carries more than the rating that the map gives any of its outlets.
+pub proof fn no_breaker_trips(layout: Layout, reading: Reading, move: Move, outlet: Text) {
+  require outlet_map.is_consistent(layout)
+  require rules.keeps_rules(cords_of(layout, reading), move), is_free(layout, reading, move.to)
+
+  spec after = rules.moved(cords_of(layout, reading), move)
+  claim if layout.get(outlet) is some(branch) {
+    breaker_load(after, branch.strip, branch.name) <= branch.rating.units
   }
 }

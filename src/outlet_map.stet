@@ -45,7 +45,17 @@ pub spec fn says_the_same(branches: Layout, feeds: Map<Text, Feed>) -> Bool {
   }
 }
 
+// All the outlets of a branch agree on its phase and its rating.
+pub spec fn is_consistent(branches: Layout) -> Bool {
+  every _, one in branches {
+    every _, other in branches {
+      if one.strip == other.strip and one.name == other.name { one == other }
+    }
+  }
+}
+
 pub fn layout(map: OutletMap) -> Layout {
+  claim if succeeds { is_consistent(result) }
   claim if succeeds {
     any MapLibrary.feeds(_) returned answer {
       answer is :ok(feeds) and says_the_same(result, feeds)
@@ -59,6 +69,7 @@ pub fn layout(map: OutletMap) -> Layout {
 }
 
 fn ask_library(map: OutletMap) -> Layout {
+  claim if succeeds { is_consistent(result) }
   claim if succeeds {
     any MapLibrary.feeds(_) returned answer {
       answer is :ok(feeds) and says_the_same(result, feeds)
