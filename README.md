@@ -21,7 +21,7 @@ The currents are those of L1/L2/L3. For live use, pipe the meter's feed in. Each
 A bad reading or an unavailable map gets `no advice` and the reason, and the advisor carries on. It exits with 0 when the feed ends, with 1 if that's partway through a reading or input or output fails, and with 2 for a wrong command line.
 
 ## How sure it is
-**Proved,** for any layout and any reading, counting every cord in it, idle or not, and with no rounding:
+**Proved,** for any answer from the library and any reading, counting every cord in it, idle or not, and with no rounding:
 - A suggested move takes a cord from where the reading shows it to an outlet of the same strip that the reading shows as free.
 - It strictly lowers that strip's highest phase current, and raises no other strip's.
 - It leaves each strip's total current the same.
@@ -33,9 +33,9 @@ A bad reading or an unavailable map gets `no advice` and the reason, and the adv
 - A reading holds what its lines said. None is dropped, overwritten or carried over to the next, and an outlet is free only if its line names no server.
 - Apart from `--help`, all that goes to standard output is that advice, put into words.
 
-**Where the proofs stop.** They begin at the library's answer and at each line that the parser is given, and end before the advice is put into words. They don't show that the advisor never crashes. They take the library at its word, so if it gave one branch two ratings or two phases, that would count as two branches.
+**Where the proofs stop.** They begin at the library's answer and at each line that the parser is given, and end before the advice is put into words. They don't show that the advisor never crashes. They take the library's word for the wiring, and the feed's for which cord is whose.
 
-**Checked on every answer from the library:** each outlet's phase is L1, L2 or L3, and each rating is 0 to 1000 A with at most three decimals. Otherwise the map counts as unavailable. A script tries both checks with a doctored library.
+**Checked on every answer from the library:** each outlet's phase is L1, L2 or L3, each rating is 0 to 1000 A with at most three decimals, and a branch's outlets all have the same phase and rating. Otherwise the map counts as unavailable. A script tries each check with a doctored library.
 
 **Only tested:**
 - The Python library: reading the map file, and refusing one that lists an outlet or a branch twice.

@@ -141,7 +141,7 @@ pub fn Advice.describe(self) -> Text {
     :move(suggestion) => suggestion.describe()
     :no_move([]) => "no move: none lowers a strip's highest phase within the rules"
     :no_move(overloaded) => {
-      names = overloaded.map(branch_name).join(", ")
+      names = overloaded.map(branch => branch.describe()).join(", ")
       "no move: OVER THE BREAKER RATING: {names}"
     }
     :map_unavailable(reason) => "no advice: the outlet map is unavailable: {reason}"
@@ -156,14 +156,12 @@ fn Suggestion.describe(self) -> Text {
     none => ""
     some(:powers_off) => ". CAUTION: this is its only cord, so it will lose power"
     some(:overloads(branch)) =>
-      ". CAUTION: while it's unplugged, {branch_name(branch)} may exceed its rating"
+      ". CAUTION: while it's unplugged, {branch.describe()} may exceed its rating"
   }
 
   "move {@cord.server} from {place(@cord.outlet)} to {place(@to)}: "
     + "strip {@to.branch.strip} goes from {in_amps(@now)} to {in_amps(@after)}{caution}"
 }
-
-fn branch_name(branch: Branch) -> Text { "branch {branch.name} of strip {branch.strip}" }
 
 fn place(outlet: Outlet) -> Text {
   "{outlet.name} (branch {outlet.branch.name}, {outlet.branch.phase.label})"

@@ -77,7 +77,11 @@ fn ask_library(map: OutletMap) -> Layout {
   }
 
   match map.feeds() {
-    :ok(feeds) => Map.of_pairs(feeds.map((name, feed) => (name, branch_of(feed))))
+    :ok(feeds) => {
+      branches = Map.of_pairs(feeds.map((name, feed) => (name, branch_of(feed))))
+      check_consistent(branches)
+      branches
+    }
     :failed(error) => fail Unavailable { reason: error.message }
     :malformed => fail Unavailable { reason: "the library gave an impossible answer" }
     :timed_out | :canceled => fail Unavailable { reason: "the library didn't answer in time" }
@@ -87,4 +91,26 @@ fn ask_library(map: OutletMap) -> Layout {
 fn branch_of(feed: Feed) -> Branch {
   phase = Phase.from_label(feed.phase) else panic("the guarded claim has checked the phase")
   Branch { strip: feed.strip, name: feed.branch, phase, rating: feed.rating }
+}
+
+// Otherwise one breaker would count as two, and each would seem to carry only part of its load.
+fn check_consistent(branches: Layout) {
+  claim succeeds == is_consistent(branches)
+
+  var first = Map<(Text, Text), Branch>()
+  for _, branch in branches {
+    invariant every outlet, done in branches {
+      if not _rest.has(outlet) { first.get((done.strip, done.name)) == done }
+    }
+
+    invariant every key, kept in first {
+      key == (kept.strip, kept.name) and any _, given in branches { given == kept }
+    }
+
+    if first.get_or_insert((branch.strip, branch.name), branch) != branch {
+      fail Unavailable {
+        reason: "the library gave {branch.describe()} more than one phase or rating",
+      }
+    }
+  }
 }

@@ -5,6 +5,8 @@ pub data Branch { strip: Text, name: Text, phase: Phase, rating: Amps }
 pub data Outlet { name: Text, branch: Branch }
 pub data Cord { server: Text, outlet: Outlet, current: Amps }
 
+pub fn Branch.describe(self) -> Text { "branch {@name} of strip {@strip}" }
+
 // More than would fit in memory. It's what keeps every total within Milliamps.
 pub const max_cords = 1_000_000_000
 
