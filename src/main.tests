@@ -54,3 +54,23 @@ test "a reading that's cut off gets no advice" with scenarios {
 test "the folder is required" with scenarios {
   with_tool(() => { expect run_command("").exit_code == 2 })
 }
+
+// Text that's pasted from a spreadsheet or a web page often has one of these.
+test "a character that can't be seen doesn't hide a server's other cord" with scenarios {
+  unseen = each("\u{a0}", "\u{200b}", "\u{b}")
+  feed = "A1 3 web\nA2 4 db\nA3 1 app\nA4 4 app\nA5 1 web{unseen}\nA6 0\nend\n"
+  with_tool(() => {
+    expect run_command("testdata/hall", input: feed).stdout
+      == "reading 1: no advice: line 5 of the feed: a name has a character that can't be seen\n"
+  })
+}
+
+// Joining two files leaves the second one's byte-order mark at the start of a line.
+test "a character that can't be seen doesn't split a strip in two" with scenarios {
+  feed = "A1 3 web\nA2 4 db\nA3 1 web\nA4 1 db\nA5 9 app\nA6 0\nend\n"
+  with_tool(() => {
+    expect run_command("testdata/joined", input: feed).stdout
+      == "reading 1: no advice: the outlet map is unavailable: "
+        + "the name of outlet A5's strip or branch has a character that can't be seen\n"
+  })
+}
