@@ -1,7 +1,8 @@
 // Reads the meter's feed. A reading is a line for each outlet, and then the line `end`.
+import ./names { Name }
 import ./phases { Amps }
 
-pub type Usage = free | powers(server: Text, current: Amps)
+pub type Usage = free | powers(server: Name, current: Amps)
 
 // What each outlet draws, by the outlet's name.
 pub type Reading = Map<Text, Usage>

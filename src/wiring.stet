@@ -1,9 +1,10 @@
 // Where each cord is plugged in, and the load that this puts on each phase and branch.
+import ./names { Name }
 import ./phases { Amps, Phase, PhaseCurrents }
 
-pub data Branch { strip: Text, name: Text, phase: Phase, rating: Amps }
+pub data Branch { strip: Name, name: Name, phase: Phase, rating: Amps }
 pub data Outlet { name: Text, branch: Branch }
-pub data Cord { server: Text, outlet: Outlet, current: Amps }
+pub data Cord { server: Name, outlet: Outlet, current: Amps }
 
 pub fn Branch.describe(self) -> Text { "branch {@name} of strip {@strip}" }
 
