@@ -21,5 +21,6 @@
 - When there's no move, the line names any branches that are over their ratings.
 - An outlet that draws current with no server named spoils its reading, since it may be some server's other cord. An outlet with a server and 0 A isn't free.
 - Names are compared exactly, so `web` and `Web` are different servers.
+- A server's name with a character that can't be seen, such as a no-break space, a joiner or a control character, spoils its reading. One in a strip's or a branch's name makes the map unavailable.
 - Once the map has loaded, an edit to its file takes effect only when the library or the advisor restarts. Until it has loaded, each reading tries again.
 - The library has 5 seconds to answer. One that hangs isn't killed, and the map is unavailable until it answers or dies.

@@ -3,6 +3,7 @@ import glue
 import grants
 import reopen
 import tasks
+import ./names { Name }
 import ./phases { Amps, Phase }
 import ./wiring { Branch }
 
@@ -35,13 +36,15 @@ pub fn open(folder: grants.Readable) -> OutletMap {
 
 // The layout has just the library's outlets, each on the branch that the library gave it.
 pub spec fn says_the_same(branches: Layout, feeds: Map<Text, Feed>) -> Bool {
-  every name: Text {
-    branches.get(name).map(branch => Feed {
-      strip: branch.strip,
-      branch: branch.name,
-      phase: branch.phase.label,
-      rating: branch.rating,
-    }) == feeds.get(name)
+  every name: Text { branches.get(name).map(as_feed) == feeds.get(name) }
+}
+
+spec fn as_feed(branch: Branch) -> Feed {
+  Feed {
+    strip: branch.strip,
+    branch: branch.name,
+    phase: branch.phase.label,
+    rating: branch.rating,
   }
 }
 
@@ -77,20 +80,36 @@ fn ask_library(map: OutletMap) -> Layout {
   }
 
   match map.feeds() {
-    :ok(feeds) => {
-      branches = Map.of_pairs(feeds.map((name, feed) => (name, branch_of(feed))))
-      check_consistent(branches)
-      branches
-    }
+    :ok(feeds) => layout_of(feeds)
     :failed(error) => fail Unavailable { reason: error.message }
     :malformed => fail Unavailable { reason: "the library gave an impossible answer" }
     :timed_out | :canceled => fail Unavailable { reason: "the library didn't answer in time" }
   }
 }
 
-fn branch_of(feed: Feed) -> Branch {
+fn layout_of(feeds: Map<Text, Feed>) -> Layout {
+  claim if succeeds { says_the_same(result, feeds) and is_consistent(result) }
+
+  var branches: Layout = Map()
+  for outlet, feed in feeds {
+    invariant every name: Text {
+      branches.get(name).map(as_feed) == if _rest.has(name) { none } else { feeds.get(name) }
+    }
+
+    branches[outlet] = branch_of(outlet, feed)
+  }
+
+  check_consistent(branches)
+  branches
+}
+
+fn branch_of(outlet: Str, feed: Feed) -> Branch {
   phase = Phase.from_label(feed.phase) else panic("the guarded claim has checked the phase")
-  Branch { strip: feed.strip, name: feed.branch, phase, rating: feed.rating }
+  (some(strip), some(name)) = (Name.of(feed.strip), Name.of(feed.branch)) else fail Unavailable {
+    reason: "the name of outlet {outlet}'s strip or branch has a character that can't be seen",
+  }
+
+  Branch { strip, name, phase, rating: feed.rating }
 }
 
 // Otherwise one breaker would count as two, and each would seem to carry only part of its load.

@@ -7,12 +7,13 @@ pub type Usage = free | powers(server: Name, current: Amps)
 // What each outlet draws, by the outlet's name.
 pub type Reading = Map<Text, Usage>
 
-pub table Mistake | message: Str {
-  not_utf8        | "it isn't UTF-8"
-  wrong_words     | "expected OUTLET AMPS SERVER, or OUTLET 0 for a free outlet"
-  bad_current     | "the current has to be 0 to 1000 A, with at most 3 decimals"
-  no_server       | "the outlet draws current, but names no server"
-  repeated_outlet | "the outlet is already in this reading"
+pub table Mistake  | message: Str {
+  not_utf8         | "it isn't UTF-8"
+  wrong_words      | "expected OUTLET AMPS SERVER, or OUTLET 0 for a free outlet"
+  bad_current      | "the current has to be 0 to 1000 A, with at most 3 decimals"
+  no_server        | "the outlet draws current, but names no server"
+  unseen_character | "a name has a character that can't be seen"
+  repeated_outlet  | "the outlet is already in this reading"
 }
 
 // One bad line spoils its whole reading, since it may have been a server's other cord.
@@ -80,7 +81,7 @@ fn add_outlet(edit reading: Reading, line: [u8]) {
 
   current = phases.read_amps(words[1]) else fail Mistake.bad_current
   reading[words[0]] = match words.get(2) {
-    some(server) => :powers(server, current)
+    some(server) => :powers(Name.of(server) else fail Mistake.unseen_character, current)
     none if current == 0 => :free
     none => fail Mistake.no_server
   }
