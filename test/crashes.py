@@ -32,12 +32,18 @@ def library():
     return pid
 
 
+def wait_for_end(pid):
+    deadline = time.monotonic() + 20
+    while os.path.exists("/proc/%d" % pid):
+        assert time.monotonic() < deadline, "the library's process is still there"
+        time.sleep(0.01)
+    time.sleep(0.2)
+
+
 def kill_library():
     pid = library()
     os.kill(pid, signal.SIGKILL)
-    while os.path.exists("/proc/%d" % pid):
-        time.sleep(0.01)
-    time.sleep(0.2)
+    wait_for_end(pid)
 
 
 def send():
@@ -104,6 +110,15 @@ try:
         kill_library()
     expect_answer(UNAVAILABLE + "the library crashed, or gave an impossible answer")
     write_map("B3 L3")
+    expect(move_to("B3"))
+
+    # Reading the file stalls for good, as it can on a network disk, and then the file is replaced.
+    os.remove("hall/outlets.map")
+    os.mkfifo("hall/outlets.map")
+    kill_library()
+    expect(UNAVAILABLE + "the library didn't answer in time")
+    write_map("B3 L3")
+    wait_for_end(library())
     expect(move_to("B3"))
 
     advisor.stdin.close()
