@@ -4,15 +4,20 @@ import os
 import shutil
 import signal
 import subprocess
+import time
 from decimal import Decimal
 from pathlib import Path
 
 READING = "A1 3 web\nA2 4 db\nA3 1 web\nA4 1 db\nA5 0\nA6 0\nend\n"
 MOVE = "move web from A1 (branch B1, L1) to A5 (branch B3, L3): strip A goes from 7/2/0 A to 4/2/3 A"
 NO_MOVE = "no move: none lowers a strip's highest phase within the rules"
+TOO_SLOW = "no advice: the outlet map is unavailable: the library didn't answer in time"
 BAD_PHASE = "no advice: the outlet map is unavailable: the library crashed, or gave an impossible answer"
 BAD_RATING = "no advice: the outlet map is unavailable: the library gave an impossible answer"
 SPLIT = "no advice: the outlet map is unavailable: the library gave branch B3 of strip A more than one phase or rating"
+
+# Faults that never finish. The second holds Python's own lock, so no other thread can run.
+HANGS = ["__import__('threading').Event().wait()", "re.match('(a+)+$', 'a' * 99 + 'b')"]
 
 # This goes at the end of the library. On each call, the file named fault says which fields of
 # which branches or outlets to get wrong.
@@ -42,11 +47,15 @@ def copy_with_faulty_library():
     shutil.rmtree(library.with_name("__pycache__"), ignore_errors=True)
 
 
-def expect(fault, expected, reading=READING):
-    Path("hall/fault").write_text(repr(fault))
+def ask(fault, reading=READING):
+    Path("hall/fault").write_text(str(fault))
     advisor.stdin.write(reading)
     advisor.stdin.flush()
-    answer = advisor.stdout.readline().rstrip("\n").partition(": ")[2]
+    return advisor.stdout.readline().rstrip("\n").partition(": ")[2]
+
+
+def expect(fault, expected, reading=READING):
+    answer = ask(fault, reading)
     assert answer == expected, "with %r, got %r, and not %r" % (fault, answer, expected)
 
 
@@ -86,6 +95,16 @@ try:
     expect({"A6": {"phase": "L2"}}, SPLIT, loaded)
     expect({}, MOVE)
 
+    # However the library hangs, advice comes back with nobody's help.
+    for hang in HANGS:
+        expect(hang, TOO_SLOW)
+        deadline = time.monotonic() + 20
+        while (answer := ask({})) != MOVE:
+            assert answer.startswith("no advice"), answer
+            assert time.monotonic() < deadline, "there's still no advice after %s" % hang
+
+    # A hang at the end of the feed doesn't change the exit code.
+    expect(HANGS[0], TOO_SLOW)
     advisor.stdin.close()
     assert advisor.wait() == 0
 finally:
