@@ -23,4 +23,4 @@
 - Names are compared exactly, so `web` and `Web` are different servers.
 - A server's name with a character that can't be seen, such as a no-break space, a joiner or a control character, spoils its reading. One in a strip's or a branch's name makes the map unavailable.
 - Once the map has loaded, an edit to its file takes effect only when the library or the advisor restarts. Until it has loaded, each reading tries again.
-- The library has 5 seconds to answer. One that hangs isn't killed, and the map is unavailable until it answers or dies.
+- The library has 5 seconds to answer. The map is unavailable while a call is overdue, and one that takes 10 seconds ends the library, which is then restarted. A library that's been stopped by a signal stays stopped.

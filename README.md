@@ -1,5 +1,5 @@
 # Outlet Move Advisor
-Watches the per-outlet currents of three-phase power strips, and suggests one cord move at a time to even out a strip's phases. The layout comes from a Python library, python/outletmap.py, which is restarted and reloads its map file if it dies.
+Watches the per-outlet currents of three-phase power strips, and suggests one cord move at a time to even out a strip's phases. The layout comes from a Python library, python/outletmap.py, which is restarted and reloads its map file if it dies or hangs.
 
 ## Running it
 Building needs Python 3.11 or later and a C compiler. Keep the folder main.foreign beside the program.
@@ -41,6 +41,6 @@ A bad reading or an unavailable map gets `no advice` and the reason, and the adv
 - The Python library: reading the map file, and refusing one that lists an outlet or a branch twice.
 - That a valid line of the feed is accepted, that its amps are read as the right number, and that the main loop hands on every line and every reading.
 - That the move is the best of those allowed, the cautions, and the wording of each line, including how its numbers are written. Whole lines of advice are compared with a slow model's, on random halls.
-- That a working library counts as available, that a crash, a hang or a bad map file doesn't, and the reload afterward. A script kills the real library.
+- That a working library counts as available, that a crash, a hang or a bad map file doesn't, and the reload afterward. Scripts kill the real library, and make it hang.
 
 A reading of 48,000 outlets takes about 0.2 s.

@@ -5,6 +5,7 @@ import cli
 import grants
 import io
 import printf
+import tasks
 import ./advice { Advice }
 import ./outlet_map { OutletMap }
 import ./readings
@@ -54,10 +55,8 @@ fn answer(map: OutletMap, count: Int, outcome: readings.Outcome) {
   io.write_stdout(advice_line(count, respond(map, outcome)))
 }
 
-fn main() -> u8 {
-  options = cli.read<Options>("advisor") catch e { return cli.report(e) }
-  map = outlet_map.open(grants.readable(options.folder.path()))
-
+// Returns the exit code.
+fn answer_feed(map: OutletMap) -> u8 {
   var parser = readings.Parser.new(), count = 0
   io.each_stdin_line(line => {
     outcome = parser.add(line) else return
@@ -72,4 +71,12 @@ fn main() -> u8 {
   }
 
   0
+}
+
+fn main() -> u8 {
+  options = cli.read<Options>("advisor") catch e { return cli.report(e) }
+  map = outlet_map.open(grants.readable(options.folder.path()))
+
+  // A return would wait for the library to close, which fails if it's hung. It has nothing to save.
+  tasks.quit(answer_feed(map))
 }

@@ -1,11 +1,16 @@
 """The Python side of outlet_map.stet."""
 from __future__ import annotations
 
+import faulthandler
 import os
 import threading
 
 import outletmap
 from stet import Feed
+
+# Stet can't interrupt a call, so one that takes this long ends the process, which is then started
+# again. It's over the 5 s that the advisor waits, so that a slow load can serve the next reading.
+HUNG_SECONDS = 10
 
 
 class OutletMap:
@@ -18,9 +23,14 @@ class OutletMap:
 
     def feeds(self) -> dict[str, Feed]:
         with self._lock:
-            if self._loaded is None:
-                self._loaded = outletmap.load(self._path)
-        return {outlet: self._feed(outlet) for outlet in self._loaded.outlets()}
+            # Unlike a Timer, this fires even if the call never lets another thread run.
+            faulthandler.dump_traceback_later(HUNG_SECONDS, exit=True)
+            try:
+                if self._loaded is None:
+                    self._loaded = outletmap.load(self._path)
+                return {outlet: self._feed(outlet) for outlet in self._loaded.outlets()}
+            finally:
+                faulthandler.cancel_dump_traceback_later()
 
     def _feed(self, outlet: str) -> Feed:
         branch = self._loaded.branch_of(outlet)
