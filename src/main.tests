@@ -74,3 +74,13 @@ test "a character that can't be seen doesn't split a strip in two" with scenario
         + "the name of outlet A5's strip or branch has a character that can't be seen\n"
   })
 }
+
+test "a folder that isn't there is a wrong command line" with scenarios {
+  folder = each("testdata/nowhere", "testdata/hall/outlets.map")
+  with_tool(() => {
+    expect run_command(folder, input: uneven) == CommandResult {
+      exit_code: 2,
+      stderr: "advisor: FOLDER has to be a folder that exists (see --help)\n",
+    }
+  })
+}

@@ -1,6 +1,7 @@
 #!/usr/bin/env python3
 """Keeps one advisor open while its library is killed and its map file is changed."""
 import os
+import shutil
 import signal
 import subprocess
 import time
@@ -51,14 +52,25 @@ def send():
     advisor.stdin.flush()
 
 
+def read_answer():
+    return advisor.stdout.readline().rstrip("\n").partition(": ")[2]
+
+
 def expect_answer(expected):
-    answer = advisor.stdout.readline().rstrip("\n").partition(": ")[2]
+    answer = read_answer()
     assert answer == expected, "got %r, and not %r" % (answer, expected)
 
 
 def expect(expected):
     send()
     expect_answer(expected)
+
+
+def expect_by_second_reading(expected):
+    send()
+    answer = read_answer()
+    assert answer == expected or answer.startswith(UNAVAILABLE), answer
+    expect(expected)
 
 
 def give_up(*_):
@@ -120,6 +132,14 @@ try:
     write_map("B3 L3")
     wait_for_end(library())
     expect(move_to("B3"))
+
+    # The library restarts while the folder is gone, and then the folder is put back.
+    shutil.rmtree("hall")
+    kill_library()
+    expect(NO_FILE)
+    os.mkdir("hall")
+    write_map("B3 L3")
+    expect_by_second_reading(move_to("B3"))
 
     advisor.stdin.close()
     assert advisor.wait() == 0
