@@ -4,11 +4,13 @@ import os
 import shutil
 import signal
 import subprocess
+import tempfile
 import time
 
 READING = "A1 3 web\nA2 4 db\nA3 1 web\nA4 1 db\nA5 0\nA6 0\nend\n"
 UNAVAILABLE = "no advice: the outlet map is unavailable: "
 NO_FILE = UNAVAILABLE + "MapError: can't read the file: No such file or directory"
+BAD_FILE = UNAVAILABLE + "MapError: line 3: the phase has to be L1, L2 or L3"
 
 
 def write_map(third_branch):
@@ -16,6 +18,21 @@ def write_map(third_branch):
     with open("hall/new", "w") as file:
         file.write("A B1 L1 16 A1 A2\nA B2 L2 16 A3 A4\nA %s 16 A5 A6\n" % third_branch)
     os.rename("hall/new", "hall/outlets.map")
+
+
+def move_folder_away():
+    if os.path.exists("hall"):
+        os.rename("hall", tempfile.mkdtemp(dir="."))
+
+
+# Ways to lose the map, each with the advisor's answer, and ways to make room for a good one.
+SPOILERS = [
+    (lambda: write_map("B3 L4"), BAD_FILE),
+    (lambda: os.remove("hall/outlets.map"), NO_FILE),
+    (lambda: shutil.rmtree("hall"), NO_FILE),
+    (move_folder_away, NO_FILE),
+]
+CLEARERS = [lambda: None, lambda: shutil.rmtree("hall", ignore_errors=True), move_folder_away]
 
 
 def move_to(branch):
@@ -101,7 +118,7 @@ try:
     kill_library()
     expect(NO_FILE)
     write_map("B3 L4")
-    expect(UNAVAILABLE + "MapError: line 3: the phase has to be L1, L2 or L3")
+    expect(BAD_FILE)
     write_map("B3 L3")
     expect(move_to("B3"))
 
@@ -133,13 +150,16 @@ try:
     wait_for_end(library())
     expect(move_to("B3"))
 
-    # The library restarts while the folder is gone, and then the folder is put back.
-    shutil.rmtree("hall")
-    kill_library()
-    expect(NO_FILE)
-    os.mkdir("hall")
-    write_map("B3 L3")
-    expect_by_second_reading(move_to("B3"))
+    # Whatever the library finds when it restarts, and however that's mended, advice comes back.
+    for spoil, reason in SPOILERS:
+        for clear in CLEARERS:
+            spoil()
+            kill_library()
+            expect(reason)
+            clear()
+            os.makedirs("hall", exist_ok=True)
+            write_map("B3 L3")
+            expect_by_second_reading(move_to("B3"))
 
     advisor.stdin.close()
     assert advisor.wait() == 0
