@@ -22,5 +22,6 @@
 - An outlet that draws current with no server named spoils its reading, since it may be some server's other cord. An outlet with a server and 0 A isn't free.
 - Names are compared exactly, so `web` and `Web` are different servers.
 - A server's name with a character that can't be seen, such as a no-break space, a joiner or a control character, spoils its reading. One in a strip's or a branch's name makes the map unavailable.
-- Once the map has loaded, an edit to its file takes effect only when the library or the advisor restarts. Until it has loaded, each reading tries again.
+- Once the map has loaded, an edit to its file takes effect only when the library or the advisor restarts. Until it has loaded, each reading tries again. If the whole folder has been replaced, the first try restarts the library and gets no advice.
+- outlets.map can't be a link out of its folder. If the folder is a link, restart the advisor after pointing it elsewhere, or the next reload is refused.
 - The library has 5 seconds to answer. The map is unavailable while a call is overdue, and one that takes 10 seconds ends the library, which is then restarted. A library that's been stopped by a signal stays stopped.

@@ -18,7 +18,7 @@ The currents are those of L1/L2/L3. For live use, pipe the meter's feed in. Each
 
 **The feed** is a series of readings. Each has a line for every outlet in the map, in any order, and then `end`. A line is `OUTLET AMPS SERVER`, or `OUTLET 0` for a free outlet. Amps run from 0 to 1000, with at most three decimals. The map has to include every strip that a server is plugged into, or its other cord can't be seen.
 
-A bad reading or an unavailable map gets `no advice` and the reason, and the advisor carries on. It exits with 0 when the feed ends, with 1 if that's partway through a reading or input or output fails, and with 2 for a wrong command line.
+A bad reading or an unavailable map gets `no advice` and the reason, and the advisor carries on. It exits with 0 when the feed ends, with 1 if that's partway through a reading or input or output fails, and with 2 for a wrong command line or a folder that isn't there.
 
 ## How sure it is
 **Proved,** for any answer from the library and any reading, counting every cord in it, idle or not, and with no rounding:

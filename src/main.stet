@@ -75,6 +75,13 @@ fn answer_feed(map: OutletMap) -> u8 {
 
 fn main() -> u8 {
   options = cli.read<Options>("advisor") catch e { return cli.report(e) }
+
+  // The library's sandbox would never let it into a folder that was made later.
+  found = io.stat(options.folder.path()) catch e { return io.report(2, "advisor: {e}") }
+  if found?.kind != :folder {
+    return cli.report(cli.invalid("advisor", "FOLDER has to be a folder that exists"))
+  }
+
   map = outlet_map.open(grants.readable(options.folder.path()))
 
   // A return would wait for the library to close, which fails if it's hung. It has nothing to save.

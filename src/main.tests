@@ -1,12 +1,21 @@
 // These run the real main, with the real Python library, on a simulated machine.
-import server/scenarios { CommandResult, becomes_true, run_command, start_command }
+import server/scenarios { CommandResult, becomes_true, run_command, start_command, write_file }
 
 const uneven = "A1 3 web\nA2 4 db\nA3 1 web\nA4 1 db\nA5 0\nA6 0\nend\n"
 
 const suggested =
   "move web from A1 (branch B1, L1) to A5 (branch B3, L3): strip A goes from 7/2/0 A to 4/2/3 A"
 
-fn with_tool(scene: fn()) { scenarios.run(main, autostart: false, scene) }
+// The library reads the real testdata/, but main looks for the folder on the simulated disk.
+fn with_tool(scene: fn()) {
+  scenarios.run(main, autostart: false, () => {
+    for folder in ["hall", "bad_phase", "joined"] {
+      write_file("testdata/{folder}/outlets.map", "")
+    }
+
+    scene()
+  })
+}
 
 test "each reading is answered as it arrives" with scenarios {
   with_tool(() => {

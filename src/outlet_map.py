@@ -16,8 +16,9 @@ HUNG_SECONDS = 10
 class OutletMap:
     """Loads the file when it's first asked, and tries again on each call until that succeeds."""
 
-    def __init__(self, path: str):
-        self._path = path
+    def __init__(self, folder: str):
+        self._folder = folder
+        self._granted = _identity(folder)
         self._loaded = None
         self._lock = threading.Lock()  # A call that timed out may still be running.
 
@@ -27,15 +28,30 @@ class OutletMap:
             faulthandler.dump_traceback_later(HUNG_SECONDS, exit=True)
             try:
                 if self._loaded is None:
-                    self._loaded = outletmap.load(self._path)
+                    self._loaded = self._load()
                 return {outlet: self._feed(outlet) for outlet in self._loaded.outlets()}
             finally:
                 faulthandler.cancel_dump_traceback_later()
+
+    def _load(self) -> outletmap.OutletMap:
+        # The sandbox only lets a process read the folder that it started with, so a new folder
+        # needs a new process.
+        if _identity(self._folder) not in (self._granted, None):
+            os._exit(1)
+        return outletmap.load(os.path.join(self._folder, "outlets.map"))
 
     def _feed(self, outlet: str) -> Feed:
         branch = self._loaded.branch_of(outlet)
         return Feed(branch.strip, branch.name, self._loaded.phase_of(outlet), branch.rating)
 
 
+def _identity(folder: str) -> tuple[int, int] | None:
+    try:
+        status = os.stat(folder)
+    except OSError:
+        return None
+    return status.st_dev, status.st_ino
+
+
 def open(folder: str) -> OutletMap:
-    return OutletMap(os.path.join(folder, "outlets.map"))
+    return OutletMap(folder)
