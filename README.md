@@ -9,7 +9,7 @@ Building needs Python 3.11 or later and a C compiler. Keep the folder main.forei
     reading 1: move web from A1 (branch B1, L1) to A5 (branch B3, L3): strip A goes from 7/2/0 A to 4/2/3 A
     reading 2: no move: none lowers a strip's highest phase within the rules
 
-The currents are those of L1/L2/L3. For live use, pipe the meter's feed in. Each reading gets one line, which replaces all earlier advice. A line ends in a CAUTION if unplugging the cord would power its server off, or might overload the branch of its other cord.
+The currents are those of L1/L2/L3. For live use, pipe the meter's feed in. Each reading gets one line, which replaces all earlier advice. A line ends in a CAUTION if the cord is its server's only one, or if unplugging it might overload the branch of its other cord.
 
 **The map** is outlets.map, in the folder that you name. It has a line for each branch. An outlet's name is unique in the file.
 
@@ -18,7 +18,7 @@ The currents are those of L1/L2/L3. For live use, pipe the meter's feed in. Each
 
 **The feed** is a series of readings. Each has a line for every outlet in the map, in any order, and then `end`. A line is `OUTLET AMPS SERVER`, or `OUTLET 0` for a free outlet. Amps run from 0 to 1000, with at most three decimals. The map has to include every strip that a server is plugged into, or its other cord can't be seen.
 
-A bad reading or an unavailable map gets `no advice` and the reason, and the advisor carries on. It exits with 0 when the feed ends, with 1 if that's partway through a reading or input or output fails, and with 2 for a wrong command line or a folder that isn't there.
+A bad reading or an unavailable map gets `no advice` and the reason, and the advisor carries on. It exits with 0 when the feed ends, with 1 if that's partway through a reading or input or output fails, and with 2 for a wrong command line or a folder that isn't there. It also exits with 2 if the library can't start at all, and with 101 if the helper process that restarts the library is killed.
 
 ## How sure it is
 **Proved,** for any answer from the library and any reading, counting every cord in it, idle or not, and with no rounding:
@@ -40,6 +40,7 @@ A bad reading or an unavailable map gets `no advice` and the reason, and the adv
 **Only tested:**
 - The Python library: reading the map file, and refusing one that lists an outlet or a branch twice.
 - That a valid line of the feed is accepted, that its amps are read as the right number, and that the main loop hands on every line and every reading.
+- That a server, a strip or a branch is refused if its name has a character that can't be seen.
 - That the move is the best of those allowed, the cautions, and the wording of each line, including how its numbers are written. Whole lines of advice are compared with a slow model's, on random halls.
 - That a working library counts as available, that a crash, a hang or a bad map file doesn't, and the reload afterward. Scripts kill the real library, and make it hang.
 
