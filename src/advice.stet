@@ -197,10 +197,12 @@ pub proof fn no_server_doubles_up(
 
   if layout.get(outlet) is some(branch) and reading.get(outlet) is some(:powers(server, current)) {
     cords = cords_of(layout, reading)
+
+    // This outlet's cord is among those that the rules count, so its phase has one of the server's.
     prove cords.has(Cord { server, outlet: Outlet { name: outlet, branch }, current })
     prove wiring.cords_on(cords, server, branch.phase) > 0
 
-    // The server has a cord on this outlet's phase and none on the new one, so the two differ.
+    // The server has none on the new phase, so the two differ.
     prove wiring.cords_on(cords, server, suggestion.to.branch.phase) == 0
   }
 }
