@@ -1,17 +1,92 @@
 #!/usr/bin/env python3
-"""Keeps one advisor open while its map is edited, and never restarts the library by hand."""
+"""Keeps one advisor open while its map is edited, and never restarts the library by hand.
+
+Whatever came before, each reading has to get the answer that a new advisor would give.
+"""
+import itertools
 import os
+import random
+import shutil
 import signal
 import subprocess
+import tempfile
+import time
 from pathlib import Path
 
+COMMAND = [os.environ["PROGRAM"], "hall"]
 OUTLETS = "A1 3 web\nA2 4 db\nA3 1 web\nA4 1 db\nA5 0\nA6 0\n"
 MOVE = "move web from A1 (branch B1, L1) to A5 (branch B3, L3): strip A goes from 7/2/0 A to 4/2/3 A"
 NO_MOVE = "no move: none lowers a strip's highest phase within the rules"
 NO_FILE = "no advice: the outlet map is unavailable: MapError: can't read the file: No such file or directory"
 
 MAP = Path("hall/outlets.map")
-EXAMPLE = b"A B1 L1 16 A1 A2\nA B2 L2 16 A3 A4\nA B3 L3 16 A5 A6\n"
+
+# The comment puts every edit past the first block that's read.
+EXAMPLE = b"#" * 70_000 + b"\nA B1 L1 16 A1 A2\nA B2 L2 16 A3 A4\nA B3 L3 16 A5 A6\n"
+LOW_RATING = EXAMPLE.replace(b"L3 16", b"L3  1")
+
+# Each gets a different answer. All but the last two have the same size, and None is no file.
+VERSIONS = [
+    EXAMPLE,
+    LOW_RATING,
+    EXAMPLE.replace(b"B3", b"C3"),
+    EXAMPLE.replace(b"A5 A6", b"A6 A5"),
+    EXAMPLE.replace(b"A6", b"A7"),
+    EXAMPLE.replace(b"L3", b"L4"),
+    EXAMPLE.replace(b"B3", b"B\xff"),
+    b"",
+    None,
+]
+
+
+def write(path, contents):
+    """Every version has the same time."""
+    path.write_bytes(contents)
+    os.utime(path, (1e9, 1e9))
+
+
+def in_place(contents):
+    write(MAP, contents)
+
+
+def by_rename(contents):
+    write(Path("hall/new"), contents)
+    os.rename("hall/new", MAP)
+
+
+def by_link(contents):
+    target = Path(tempfile.mkdtemp(dir="hall"), "map")
+    write(target, contents)
+    MAP.unlink(missing_ok=True)
+    MAP.symlink_to(Path(target.parent.name, "map"))
+
+
+def in_remade_folder(contents):
+    shutil.rmtree("hall")
+    os.mkdir("hall")
+    write(MAP, contents)
+
+
+def in_swapped_folder(contents):
+    """The old folder, with the old map, is still on the disk."""
+    os.rename("hall", tempfile.mkdtemp(dir="."))
+    os.mkdir("hall")
+    write(MAP, contents)
+
+
+WAYS = [in_place, by_rename, by_link, in_remade_folder, in_swapped_folder]
+
+
+def put(version, way=in_place):
+    way(version or b"")
+    if version is None:
+        MAP.unlink()
+
+
+def new_advisors_answer(version):
+    put(version)
+    output = subprocess.run(COMMAND, input=OUTLETS + "end\n", stdout=subprocess.PIPE, text=True, check=True).stdout
+    return output.rstrip("\n").partition(": ")[2]
 
 
 def send(text):
@@ -19,10 +94,15 @@ def send(text):
     advisor.stdin.flush()
 
 
-def expect(expected):
-    send(OUTLETS + "end\n")
-    answer = advisor.stdout.readline().rstrip("\n").partition(": ")[2]
-    assert answer == expected, "got %r, and not %r" % (answer, expected)
+def expect_after_edit(version, way, mid_reading=False):
+    if mid_reading:
+        send(OUTLETS)
+        time.sleep(0.01)
+    put(version, way)
+    send("end\n" if mid_reading else OUTLETS + "end\n")
+    line = advisor.stdout.readline()
+    expected = "reading %d: %s\n" % (next(readings), answers[version])
+    assert line == expected, "%s: got %r, and not %r" % (way.__name__, line, expected)
 
 
 def give_up(*_):
@@ -32,16 +112,23 @@ def give_up(*_):
 signal.signal(signal.SIGALRM, give_up)
 signal.alarm(120)
 os.mkdir("hall")
-MAP.write_bytes(EXAMPLE)
-advisor = subprocess.Popen([os.environ["PROGRAM"], "hall"], stdin=subprocess.PIPE, stdout=subprocess.PIPE, text=True)
+answers = {version: new_advisors_answer(version) for version in VERSIONS}
+assert len(set(answers.values())) == len(VERSIONS)
+assert (answers[EXAMPLE], answers[LOW_RATING], answers[None]) == (MOVE, NO_MOVE, NO_FILE)
+
+readings = itertools.count(1)
+advisor = subprocess.Popen(COMMAND, stdin=subprocess.PIPE, stdout=subprocess.PIPE, text=True)
 try:
-    expect(MOVE)
-    MAP.write_bytes(EXAMPLE.replace(b"L3 16", b"L3 1"))
-    expect(NO_MOVE)
-    MAP.unlink()
-    expect(NO_FILE)
-    MAP.write_bytes(EXAMPLE)
-    expect(MOVE)
+    # Each version follows each other one, in the same file.
+    for before, after in itertools.product(VERSIONS, repeat=2):
+        expect_after_edit(before, in_place)
+        expect_after_edit(after, in_place)
+
+    # Each arrives in each way, before a reading or just before its end.
+    edits = list(itertools.product(VERSIONS, WAYS, [False, True]))
+    random.Random(1).shuffle(edits)
+    for edit in edits:
+        expect_after_edit(*edit)
 
     advisor.stdin.close()
     assert advisor.stdout.read() == "" and advisor.wait() == 0
