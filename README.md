@@ -11,7 +11,7 @@ Building needs Python 3.11 or later and a C compiler. Keep the folder main.forei
 
 The currents are those of L1/L2/L3. For live use, pipe the meter's feed in. Each reading gets one line, which replaces all earlier advice. A line ends in a CAUTION if the cord is its server's only one, or if unplugging it might overload the branch of its other cord.
 
-**The map** is outlets.map, in the folder that you name. It has a line for each branch. An outlet's name is unique in the file.
+**The map** is outlets.map, in the folder that you name. It has a line for each branch. An outlet's name is unique in the file. You can edit or replace it while the advisor runs, and each reading is judged by the map as it stands at that reading's `end`. While the file is missing or has a mistake, there's no advice.
 
     # strip  branch  phase  breaker (A)  outlets
     A        B1      L1     16           A1 A2
@@ -42,6 +42,7 @@ A bad reading or an unavailable map gets `no advice` and the reason, and the adv
 - That a valid line of the feed is accepted, that its amps are read as the right number, and that the main loop hands on every line and every reading.
 - That a server, a strip or a branch is refused if its name has a character that can't be seen.
 - That the move is the best of those allowed, the cautions, and the wording of each line, including how its numbers are written. Whole lines of advice are compared with a slow model's, on random halls.
+- That the library's answer comes from the file as it stands. A script edits the map in five ways during a run, and compares each answer with a new advisor's.
 - That a working library counts as available, that a crash, a hang or a bad map file doesn't, and the reload afterward. Scripts kill the real library, and make it hang.
 
 A reading of 48,000 outlets takes about 0.2 s.

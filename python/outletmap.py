@@ -11,6 +11,8 @@ An outlet's name is unique in the file, and a branch's name within its strip.
     >>> layout.branch_of("A2").name, layout.phase_of("A2")
     ('B1', 'L1')
 """
+import functools
+import io
 import re
 from collections import namedtuple
 from decimal import Decimal
@@ -45,14 +47,20 @@ class OutletMap:
 
 
 def load(path):
-    """Reads the map file at path, or raises MapError."""
+    """Reads the map file at path as it stands, or raises MapError."""
     try:
-        with open(path, encoding="utf-8-sig") as lines:
-            return parse(lines)
+        with open(path, "rb") as file:
+            return _parse_contents(file.read())
     except OSError as error:
         raise MapError("can't read the file: %s" % error.strerror) from error
     except UnicodeDecodeError as error:
         raise MapError("the file isn't UTF-8") from error
+
+
+# Only the bytes can show that a file is unchanged, since an edit may keep its size and its time.
+@functools.lru_cache(maxsize=1)
+def _parse_contents(contents):
+    return parse(io.TextIOWrapper(io.BytesIO(contents), encoding="utf-8-sig"))
 
 
 def parse(lines):

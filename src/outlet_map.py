@@ -9,17 +9,16 @@ import outletmap
 from stet import Feed
 
 # Stet can't interrupt a call, so one that takes this long ends the process, which is then started
-# again. It's over the 5 s that the advisor waits, so that a slow load can serve the next reading.
+# again. It's over the 5 s that the advisor waits, so that a slow parse can serve the next reading.
 HUNG_SECONDS = 10
 
 
 class OutletMap:
-    """Loads the file when it's first asked, and tries again on each call until that succeeds."""
+    """Loads the file each time that it's asked."""
 
     def __init__(self, folder: str):
         self._folder = folder
         self._granted = _identity(folder)
-        self._loaded = None
         self._lock = threading.Lock()  # A call that timed out may still be running.
 
     def feeds(self) -> dict[str, Feed]:
@@ -27,22 +26,19 @@ class OutletMap:
             # Unlike a Timer, this fires even if the call never lets another thread run.
             faulthandler.dump_traceback_later(HUNG_SECONDS, exit=True)
             try:
-                if self._loaded is None:
-                    self._loaded = self._load()
-                return {outlet: self._feed(outlet) for outlet in self._loaded.outlets()}
+                loaded = outletmap.load(os.path.join(self._folder, "outlets.map"))
+                return {outlet: _feed(loaded, outlet) for outlet in loaded.outlets()}
             finally:
                 faulthandler.cancel_dump_traceback_later()
 
-    def _load(self) -> outletmap.OutletMap:
-        # The sandbox only lets a process read the folder that it started with, so a new folder
-        # needs a new process.
+    def exit_if_folder_replaced(self) -> None:
         if _identity(self._folder) not in (self._granted, None):
             os._exit(1)
-        return outletmap.load(os.path.join(self._folder, "outlets.map"))
 
-    def _feed(self, outlet: str) -> Feed:
-        branch = self._loaded.branch_of(outlet)
-        return Feed(branch.strip, branch.name, self._loaded.phase_of(outlet), branch.rating)
+
+def _feed(loaded: outletmap.OutletMap, outlet: str) -> Feed:
+    branch = loaded.branch_of(outlet)
+    return Feed(branch.strip, branch.name, loaded.phase_of(outlet), branch.rating)
 
 
 def _identity(folder: str) -> tuple[int, int] | None:

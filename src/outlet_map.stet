@@ -13,15 +13,17 @@ pub foreign type OutletMap
 pub data Feed { strip: Text, branch: Text, phase: Text, rating: Amps }
 
 pub port MapLibrary {
-  // This doesn't read the file, since a crash here couldn't be caught. `feeds` does, unless this
-  // process of the library has loaded it already.
+  // This doesn't read the file, since a crash here couldn't be caught. `feeds` does, each time.
   open(folder: grants.Readable) -> OutletMap
 
-  // One call answers for every outlet, so that a reload can't mix two versions of the map.
+  // One call answers for every outlet, so that an edit can't mix two versions of the map.
   OutletMap.feeds(self) readonly within 5s -> ok(Map<Text, Feed>) | failed(glue.LibraryError)
     guarded claim if result is :ok(feeds) {
       every _, feed in feeds { Phase.from_label(feed.phase) is not none }
     }
+
+  // Ends the library's process, if the folder isn't the one that it started with.
+  OutletMap.exit_if_folder_replaced(self) within 5s
 }
 
 // The branch of every outlet, by the outlet's name.
@@ -79,12 +81,22 @@ fn ask_library(map: OutletMap) -> Layout {
     }
   }
 
-  match map.feeds() {
+  var answer = map.feeds()
+  if answer is :failed(_) and restart_if_folder_replaced(map) { answer = map.feeds() }
+
+  match answer {
     :ok(feeds) => layout_of(feeds)
     :failed(error) => fail Unavailable { reason: error.message }
     :malformed => fail Unavailable { reason: "the library gave an impossible answer" }
     :timed_out | :canceled => fail Unavailable { reason: "the library didn't answer in time" }
   }
+}
+
+// The sandbox only lets a process read the folder that it started with, so a new folder needs a new
+// process. Returns whether the old one has ended.
+fn restart_if_folder_replaced(map: OutletMap) -> Bool {
+  _ = tasks.isolated(() => map.exit_if_folder_replaced()) catch tasks.StopReport(_) { return true }
+  false
 }
 
 fn layout_of(feeds: Map<Text, Feed>) -> Layout {

@@ -83,13 +83,6 @@ def expect(expected):
     expect_answer(expected)
 
 
-def expect_by_second_reading(expected):
-    send()
-    answer = read_answer()
-    assert answer == expected or answer.startswith(UNAVAILABLE), answer
-    expect(expected)
-
-
 def give_up(*_):
     raise TimeoutError("the advisor is stuck")
 
@@ -104,14 +97,11 @@ try:
     write_map("B3 L3")
     expect(move_to("B3"))
 
-    # The library keeps the map that it loaded, and reads the file again after each crash.
-    loaded = "B3"
+    # The library reads the file again after each crash.
     for branch in ["C%d" % n for n in range(8)]:
         write_map(branch + " L3")
-        expect(move_to(loaded))
         kill_library()
         expect(move_to(branch))
-        loaded = branch
 
     # The old layout isn't used when the reload fails.
     os.remove("hall/outlets.map")
@@ -159,7 +149,7 @@ try:
             clear()
             os.makedirs("hall", exist_ok=True)
             write_map("B3 L3")
-            expect_by_second_reading(move_to("B3"))
+            expect(move_to("B3"))
 
     advisor.stdin.close()
     assert advisor.wait() == 0

@@ -28,6 +28,9 @@ class OutletMapTest(unittest.TestCase):
         self.assertEqual(layout.phase_of("B1"), "L3")
         self.assertRaises(KeyError, layout.phase_of, "C1")
 
+    def test_does_not_parse_an_unchanged_file_again(self):
+        self.assertIs(load(b"A B1 L1 16 A1"), load(b"A B1 L1 16 A1"))
+
     def test_refuses_a_bad_file(self):
         for contents, message in [
             (None, "can't read the file: No such file"),
