@@ -6,12 +6,12 @@ const uneven = "A1 3 web\nA2 4 db\nA3 1 web\nA4 1 db\nA5 0\nA6 0\nend\n"
 const suggested =
   "move web from A1 (branch B1, L1) to A5 (branch B3, L3): strip A goes from 7/2/0 A to 4/2/3 A"
 
+const folders = ["hall", "bad_phase", "joined", "strip_capitals", "branch_capitals", "two_strips"]
+
 // The library reads the real testdata/, but main looks for the folder on the simulated disk.
 fn with_tool(scene: fn()) {
   scenarios.run(main, autostart: false, () => {
-    for folder in ["hall", "bad_phase", "joined"] {
-      write_file("testdata/{folder}/outlets.map", "")
-    }
+    for folder in folders { write_file("testdata/{folder}/outlets.map", "") }
 
     scene()
   })
@@ -90,6 +90,53 @@ test "a folder that isn't there is a wrong command line" with scenarios {
     expect run_command(folder, input: uneven) == CommandResult {
       exit_code: 2,
       stderr: "advisor: FOLDER has to be a folder that exists (see --help)\n",
+    }
+  })
+}
+
+const other_capitals = "the server is already in this reading, with other capitals"
+
+test "a capital letter doesn't hide a server's other cord" with scenarios {
+  feed = "A1 3 web\nA2 4 db\nA3 2 log\nA4 0\nA5 0.5 Web\nA6 0\nend\n"
+    + "A1 3 Web\nA2 4 db\nA3 1 Web\nA4 1 db\nA5 0\nA6 0\nend\n"
+  with_tool(() => {
+    expect run_command("testdata/hall", input: feed) == CommandResult {
+      stdout: "reading 1: no advice: line 5 of the feed: {other_capitals}\n"
+        + "reading 2: {suggested.replace("web", "Web")}\n",
+    }
+  })
+}
+
+test "other capitals come after a line's other mistakes, and before a later line's" with scenarios {
+  feed = "A1 3 web\nA2 4 db\nA3 x WEB\nA4 1 db\nA5 0\nA6 0\nend\n"
+    + "A1 3 web\nA2 4 db\nA3 1 web\nA4 0 DB\nA5 x\nA6 0\nend\n"
+  with_tool(() => {
+    expect run_command("testdata/hall", input: feed) == CommandResult {
+      stdout: "reading 1: no advice: line 3 of the feed: "
+        + "the current has to be 0 to 1000 A, with at most 3 decimals\n"
+        + "reading 2: no advice: line 11 of the feed: {other_capitals}\n",
+    }
+  })
+}
+
+test "a capital letter doesn't split a strip or a branch in two" with scenarios {
+  (folder, reason) = each(
+    ("strip_capitals", "strip a is also spelled A"),
+    ("branch_capitals", "strip A already has a branch b1"),
+  )
+  with_tool(() => {
+    expect run_command("testdata/{folder}", input: uneven) == CommandResult {
+      stdout: "reading 1: no advice: the outlet map is unavailable: MapError: line 3: {reason}\n",
+    }
+  })
+}
+
+test "outlets, and branches of different strips, may differ only in capitals" with scenarios {
+  feed = "A1 3 web\nA2 4 db\nA3 0\na1 1 web\na2 1 db\nend\n"
+  with_tool(() => {
+    expect run_command("testdata/two_strips", input: feed) == CommandResult {
+      stdout: "reading 1: move web from A1 (branch B1, L1) to A3 (branch B2, L2): "
+        + "strip A goes from 7/0/0 A to 4/3/0 A\n",
     }
   })
 }
