@@ -69,6 +69,8 @@ spec fn are_currents_of(shown: PhaseCurrents, cords: [Cord], strip: Text) -> Boo
 }
 
 pub fn advise(layout: Layout, reading: Reading) -> Advice {
+  // Names are compared exactly from here on.
+  proved require outlet_map.has_one_spelling(layout), readings.has_one_spelling(reading)
   claim (result is :move(_) | :no_move(_)) == matches(layout, reading)
   claim if result is :move(suggestion) {
     suggestion.is_right_for(cords_of(layout, reading)) and is_free(layout, reading, suggestion.to)
@@ -184,7 +186,7 @@ pub proof fn the_cord_is_where_it_says(layout: Layout, reading: Reading, suggest
   claim reading.get(cord.outlet.name) == Usage.powers(cord.server, cord.current)
 }
 
-// No outlet on the new phase, on any strip, has a cord of the same server.
+// No outlet on the new phase, on any strip, has a cord of the same server, whatever its capitals.
 pub proof fn no_server_doubles_up(
   layout: Layout,
   reading: Reading,
@@ -192,7 +194,9 @@ pub proof fn no_server_doubles_up(
   outlet: Text,
 ) {
   require suggestion.is_right_for(cords_of(layout, reading))
-  require reading.get(outlet) is some(:powers(server, _)) and server == suggestion.cord.server
+  require readings.has_one_spelling(reading)
+  require reading.get(outlet) is some(:powers(server, _))
+    and server.lower_ascii() == suggestion.cord.server.lower_ascii()
   claim layout.get(outlet)?.phase != suggestion.to.branch.phase
 
   if layout.get(outlet) is some(branch) and reading.get(outlet) is some(:powers(server, current)) {
@@ -207,17 +211,20 @@ pub proof fn no_server_doubles_up(
   }
 }
 
-// The milliamps through a breaker, which a technician knows by its strip and its name alone.
+// The milliamps through a breaker, which a technician knows by its strip and its name alone, in
+// any capitals.
 spec fn breaker_load(cords: [Cord], strip: Text, name: Text) -> Int {
   cords.sum(cord => {
     branch = cord.outlet.branch
-    if branch.strip == strip and branch.name == name { cord.current.units } else { 0 }
+    is_on_it = branch.strip.lower_ascii() == strip.lower_ascii()
+      and branch.name.lower_ascii() == name.lower_ascii()
+    if is_on_it { cord.current.units } else { 0 }
   })
 }
 
 // After a move, no breaker carries more than the rating that the map gives any of its outlets.
 pub proof fn no_breaker_trips(layout: Layout, reading: Reading, move: Move, outlet: Text) {
-  require outlet_map.is_consistent(layout)
+  require outlet_map.is_consistent(layout), outlet_map.has_one_spelling(layout)
   require rules.keeps_rules(cords_of(layout, reading), move), is_free(layout, reading, move.to)
 
   spec after = rules.moved(cords_of(layout, reading), move)

@@ -20,6 +20,7 @@ Options is cli.Cli { folder as "FOLDER" }
 
 // The library is asked for every reading, so that no advice comes from a map that has been lost.
 fn respond(map: OutletMap, outcome: readings.Outcome) -> Advice {
+  proved require if outcome is :complete(reading) { readings.has_one_spelling(reading) }
   claim outlet_map.layout.calls.size == 1
   claim if result is not :map_unavailable(_) { outlet_map.layout returned _ }
   claim if outcome is :complete(reading) {
@@ -43,6 +44,7 @@ fn advice_line(count: Int, given: Advice) -> Text {
 claim never uses Stdout except [answer, cli.read, cli.report]
 
 fn answer(map: OutletMap, count: Int, outcome: readings.Outcome) {
+  proved require if outcome is :complete(reading) { readings.has_one_spelling(reading) }
   claim before io.write_stdout(line) {
     last respond(_, asked) returned given
       and identical(asked, outcome)

@@ -59,8 +59,21 @@ pub spec fn is_consistent(branches: Layout) -> Bool {
   }
 }
 
+// No two strips' names differ only in the case of the letters A to Z, and nor do two branches'
+// names on one strip.
+pub spec fn has_one_spelling(branches: Layout) -> Bool {
+  every _, one in branches {
+    every _, other in branches {
+      if one.strip.lower_ascii() == other.strip.lower_ascii() {
+        one.strip == other.strip
+          and if one.name.lower_ascii() == other.name.lower_ascii() { one.name == other.name }
+      }
+    }
+  }
+}
+
 pub fn layout(map: OutletMap) -> Layout {
-  claim if succeeds { is_consistent(result) }
+  claim if succeeds { is_consistent(result) and has_one_spelling(result) }
   claim if succeeds {
     any MapLibrary.feeds(_) returned answer {
       answer is :ok(feeds) and says_the_same(result, feeds)
@@ -74,7 +87,7 @@ pub fn layout(map: OutletMap) -> Layout {
 }
 
 fn ask_library(map: OutletMap) -> Layout {
-  claim if succeeds { is_consistent(result) }
+  claim if succeeds { is_consistent(result) and has_one_spelling(result) }
   claim if succeeds {
     any MapLibrary.feeds(_) returned answer {
       answer is :ok(feeds) and says_the_same(result, feeds)
@@ -100,7 +113,9 @@ fn restart_if_folder_replaced(map: OutletMap) -> Bool {
 }
 
 fn layout_of(feeds: Map<Text, Feed>) -> Layout {
-  claim if succeeds { says_the_same(result, feeds) and is_consistent(result) }
+  claim if succeeds {
+    says_the_same(result, feeds) and is_consistent(result) and has_one_spelling(result)
+  }
 
   var branches: Layout = Map()
   for outlet, feed in feeds {

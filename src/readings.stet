@@ -7,6 +7,17 @@ pub type Usage = free | powers(server: Name, current: Amps)
 // What each outlet draws, by the outlet's name.
 pub type Reading = Map<Text, Usage>
 
+// No two of its servers' names differ only in the case of the letters A to Z.
+pub spec fn has_one_spelling(reading: Reading) -> Bool {
+  every _, first in reading {
+    every _, second in reading {
+      if first is :powers(one, _) and second is :powers(other, _) {
+        if one.lower_ascii() == other.lower_ascii() { one == other }
+      }
+    }
+  }
+}
+
 pub table Mistake  | message: Str {
   not_utf8         | "it isn't UTF-8"
   wrong_words      | "expected OUTLET AMPS SERVER, or OUTLET 0 for a free outlet"
@@ -20,6 +31,7 @@ pub table Mistake  | message: Str {
 pub type Outcome = complete(Reading) | spoiled(line: Int, Mistake)
 
 pub type Parser { line_number: Int = 0, pending: Outcome? = none }
+  claim if @pending is some(:complete(reading)) { has_one_spelling(reading) }
 
 pub fn Parser.new() -> Parser { Parser {} }
 
@@ -28,6 +40,7 @@ pub fn Parser.is_mid_reading(self) -> Bool { @pending is not none }
 // Returns the reading that this line ends, if it ends one.
 pub fn Parser.add(edit self, line: [u8]) -> Outcome? {
   spec so_far = (old @pending) else :complete(Map())
+  claim if result is some(:complete(reading)) { has_one_spelling(reading) }
   claim if line.trim().is_empty() {
     result is none and @pending == old @pending
   } else if line.trim() == "end" {
