@@ -18,6 +18,8 @@ The currents are those of L1/L2/L3. For live use, pipe the meter's feed in. Each
 
 **The feed** is a series of readings. Each has a line for every outlet in the map, in any order, and then `end`. A line is `OUTLET AMPS SERVER`, or `OUTLET 0` for a free outlet. Amps run from 0 to 1000, with at most three decimals. The map has to include every strip that a server is plugged into, or its other cord can't be seen.
 
+**Names** have to be spelled one way. A reading is refused if two of its servers' names differ only in the case of the letters A to Z, though the next reading may spell a server differently. The map is unavailable if two strips' names differ only in that way, or two branches' names on one strip. Outlets' names are compared exactly, and so are all other letters. So `büro` and `bÜro` count as two servers, whose cords may be put on one phase, and so do two ways of typing an accent, or look-alike letters.
+
 A bad reading or an unavailable map gets `no advice` and the reason, and the advisor carries on. It exits with 0 when the feed ends, with 1 if that's partway through a reading or input or output fails, and with 2 for a wrong command line or a folder that isn't there. It also exits with 2 if the library can't start at all, and with 101 if the helper process that restarts the library is killed.
 
 ## How sure it is
@@ -30,16 +32,17 @@ A bad reading or an unavailable map gets `no advice` and the reason, and the adv
 - The currents that are worked out for it are the strip's, before and after the move.
 - The advice is `no move` only if these rules allow none, and it then lists exactly the branches that are over their ratings.
 - The advice is a move or `no move` if and only if asking for the layout succeeded, no line of the reading was refused, and the reading names just the map's outlets. The layout is what the library answered for that same reading.
+- No move comes from a reading or a layout that spells a server, a strip or a branch with different capitals, from A to Z.
 - A reading holds what its lines said. None is dropped, overwritten or carried over to the next, and an outlet is free only if its line names no server.
 - Apart from `--help`, all that goes to standard output is that advice, put into words.
 
 **Where the proofs stop.** They begin at the library's answer and at each line that the parser is given, and end before the advice is put into words. They don't show that the advisor never crashes. They take the library's word for the wiring, and the feed's for which cord is whose.
 
-**Checked on every answer from the library:** each outlet's phase is L1, L2 or L3, each rating is 0 to 1000 A with at most three decimals, and a branch's outlets all have the same phase and rating. Otherwise the map counts as unavailable. A script tries each check with a doctored library.
+**Checked on every answer from the library:** each outlet's phase is L1, L2 or L3, each rating is 0 to 1000 A with at most three decimals, a branch's outlets all have the same phase and rating, and each strip and branch has one spelling. Otherwise the map counts as unavailable. Tests try each check with doctored answers.
 
 **Only tested:**
-- The Python library: reading the map file, and refusing one that lists an outlet or a branch twice.
-- That a valid line of the feed is accepted, that its amps are read as the right number, and that the main loop hands on every line and every reading.
+- The Python library: reading the map file, and refusing one that lists an outlet or a branch twice, or spells a name in two ways.
+- That a valid line of the feed is accepted, that its amps are read as the right number, which bad line and mistake are named, and that the main loop hands on every line and every reading.
 - That a server, a strip or a branch is refused if its name has a character that can't be seen.
 - That the move is the best of those allowed, the cautions, and the wording of each line, including how its numbers are written. Whole lines of advice are compared with a slow model's, on random halls.
 - That the library's answer comes from the file as it stands. A script edits the map in five ways during a run, and compares each answer with a new advisor's.

@@ -5,7 +5,8 @@ A map file has a line for each branch. A # starts a comment.
     # strip  branch  phase  breaker (A)  outlets
     A        B1      L1     16           A1 A2 A3
 
-An outlet's name is unique in the file, and a branch's name within its strip.
+An outlet's name is unique in the file, and a branch's name within its strip. No two strips, and no two
+branches of a strip, have names that differ only in the case of the letters A to Z.
 
     >>> layout = load("outlets.map")
     >>> layout.branch_of("A2").name, layout.phase_of("A2")
@@ -67,6 +68,7 @@ def parse(lines):
     """Builds a map from the lines of a map file, or raises MapError."""
     branches_by_outlet = {}
     seen = set()
+    strips, names = {}, {}  # How each is spelled, by its name in lowercase.
     for number, line in enumerate(lines, 1):
         words = line.partition("#")[0].split()
         if not words:
@@ -74,7 +76,7 @@ def parse(lines):
 
         branch = _parse_branch(number, words)
         if (branch.strip, branch.name) in seen:
-            raise MapError("line %d: strip %s already has a branch %s" % (number, branch.strip, branch.name))
+            raise _repeated_branch(number, branch)
         seen.add((branch.strip, branch.name))
 
         for outlet in words[4:]:
@@ -82,9 +84,24 @@ def parse(lines):
                 raise MapError("line %d: outlet %s is listed twice" % (number, outlet))
             branches_by_outlet[outlet] = branch
 
+        # These come after the line's other mistakes.
+        strip = strips.setdefault(_lower_ascii(branch.strip), branch.strip)
+        if strip != branch.strip:
+            raise MapError("line %d: strip %s is also spelled %s" % (number, branch.strip, strip))
+        if names.setdefault((strip, _lower_ascii(branch.name)), branch.name) != branch.name:
+            raise _repeated_branch(number, branch)
+
     if not branches_by_outlet:
         raise MapError("the file lists no outlets")
     return OutletMap(branches_by_outlet)
+
+
+def _repeated_branch(number, branch):
+    return MapError("line %d: strip %s already has a branch %s" % (number, branch.strip, branch.name))
+
+
+def _lower_ascii(name):
+    return name.encode().lower()  # Unlike a str's, this changes only A to Z.
 
 
 def _parse_branch(number, words):

@@ -127,6 +127,7 @@ fn layout_of(feeds: Map<Text, Feed>) -> Layout {
   }
 
   check_consistent(branches)
+  check_spellings(branches)
   branches
 }
 
@@ -157,6 +158,36 @@ fn check_consistent(branches: Layout) {
       fail Unavailable {
         reason: "the library gave {branch.describe()} more than one phase or rating",
       }
+    }
+  }
+}
+
+// The library refuses such a file itself, and can name the line. This covers any answer.
+fn check_spellings(branches: Layout) {
+  claim succeeds == has_one_spelling(branches)
+
+  var strips = Map<Text, Name>(), names = Map<(Text, Text), Name>()
+  for _, branch in branches {
+    invariant every outlet, done in branches {
+      if not _rest.has(outlet) {
+        strips.get(done.strip.lower_ascii()) == done.strip
+          and names.get((done.strip, done.name.lower_ascii())) == done.name
+      }
+    }
+
+    invariant every key, kept in strips {
+      key == kept.lower_ascii() and any _, given in branches { given.strip == kept }
+    }
+
+    invariant every key, kept in names {
+      key.1 == kept.lower_ascii()
+        and any _, given in branches { given.strip == key.0 and given.name == kept }
+    }
+
+    strip = strips.get_or_insert(branch.strip.lower_ascii(), branch.strip)
+    name = names.get_or_insert((branch.strip, branch.name.lower_ascii()), branch.name)
+    if strip != branch.strip or name != branch.name {
+      fail Unavailable { reason: "the library also gave {branch.describe()} with other capitals" }
     }
   }
 }

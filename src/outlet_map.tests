@@ -50,3 +50,14 @@ test "a branch with two ratings or two phases makes the map unavailable" {
   ])))
   expect layout(map).size == 2
 }
+
+// The real library refuses these first.
+test "an answer that spells a strip or a branch in two ways makes the map unavailable" {
+  map = open(grants.readable("testdata/hall"))
+  one = Feed { strip: "A", branch: "B3", phase: "L3", rating: 5 }
+  other = each(Feed { ..one, strip: "a", branch: "B2" }, Feed { ..one, branch: "b3" })
+  MapLibrary.feeds.answer_next(:ok(Map.of_pairs([("A5", one), ("A6", other)])))
+  expect layout(map) fails Unavailable {
+    reason: "the library also gave branch {other.branch} of strip {other.strip} with other capitals",
+  }
+}

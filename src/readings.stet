@@ -25,13 +25,23 @@ pub table Mistake  | message: Str {
   no_server        | "the outlet draws current, but names no server"
   unseen_character | "a name has a character that can't be seen"
   repeated_outlet  | "the outlet is already in this reading"
+  other_capitals   | "the server is already in this reading, with other capitals"
 }
 
 // One bad line spoils its whole reading, since it may have been a server's other cord.
 pub type Outcome = complete(Reading) | spoiled(line: Int, Mistake)
 
-pub type Parser { line_number: Int = 0, pending: Outcome? = none }
-  claim if @pending is some(:complete(reading)) { has_one_spelling(reading) }
+// How a reading spells each of its servers, by the name in lowercase.
+type Spellings = Map<Text, Name>
+
+spec fn is_spelled_as(reading: Reading, spellings: Spellings) -> Bool {
+  every _, usage in reading {
+    if usage is :powers(server, _) { spellings.get(server.lower_ascii()) == server }
+  }
+}
+
+pub type Parser { line_number: Int = 0, pending: Outcome? = none, spellings: Spellings = Map() }
+  claim if @pending is some(:complete(reading)) { is_spelled_as(reading, @spellings) }
 
 pub fn Parser.new() -> Parser { Parser {} }
 
@@ -58,10 +68,15 @@ pub fn Parser.add(edit self, line: [u8]) -> Outcome? {
   if content.is_empty() { return none }
 
   var outcome = @pending.take() else :complete(Map())
-  if content == "end" { return outcome }
+  if content == "end" {
+    @spellings.clear()
+    return outcome
+  }
 
   if edit outcome is :complete(reading) {
-    add_outlet(edit reading, content) catch mistake { outcome = :spoiled(@line_number, mistake) }
+    add_outlet(edit reading, edit @spellings, content) catch mistake {
+      outcome = :spoiled(@line_number, mistake)
+    }
   }
 
   @pending = outcome
@@ -84,8 +99,11 @@ spec fn gains(was: Reading, line: [u8], now: Reading) -> Bool {
     and every outlet, usage in now { was.has(outlet) or says(line.word_list(), outlet, usage) }
 }
 
-fn add_outlet(edit reading: Reading, line: [u8]) {
-  claim if succeeds { gains(old reading, line, reading) }
+fn add_outlet(edit reading: Reading, edit spellings: Spellings, line: [u8]) {
+  proved require is_spelled_as(reading, spellings)
+  claim if succeeds {
+    gains(old reading, line, reading) and is_spelled_as(reading, spellings)
+  }
 
   text = line.utf8() else fail Mistake.not_utf8
   words = text.words().list()
@@ -93,9 +111,17 @@ fn add_outlet(edit reading: Reading, line: [u8]) {
   if reading.has(words[0]) { fail Mistake.repeated_outlet }
 
   current = phases.read_amps(words[1]) else fail Mistake.bad_current
-  reading[words[0]] = match words.get(2) {
+  usage: Usage = match words.get(2) {
     some(server) => :powers(Name.of(server) else fail Mistake.unseen_character, current)
     none if current == 0 => :free
     none => fail Mistake.no_server
   }
+
+  if usage is :powers(server, _) {
+    if spellings.get_or_insert(server.lower_ascii(), server) != server {
+      fail Mistake.other_capitals
+    }
+  }
+
+  reading[words[0]] = usage
 }

@@ -40,9 +40,20 @@ class OutletMapTest(unittest.TestCase):
             (b"\nA B1 L4 16 A1", "line 2: the phase"),
             (b"A B1 L1 16 A1\nA B1 L2 16 A2", "line 2: strip A already has a branch B1"),
             (b"A B1 L1 16 A1\nB B1 L2 16 A1", "line 2: outlet A1 is listed twice"),
+            (b"aB B1 L1 16 A1\nC B1 L1 16 A2\nAb B2 L1 16 A3", "line 3: strip Ab is also spelled aB$"),
+            (b"A b1 L1 16 A1\nA B2 L1 16 A2\nA B1 L1 16 A3", "line 3: strip A already has a branch B1$"),
+            (b"A B1 L1 16 A1\na b1 L1 16 A2", "line 2: strip a is also spelled A$"),
+            (b"A B1 L1 16 A1\na B2 L4 16 A2", "line 2: the phase"),
+            (b"A B1 L1 16 A1\na B2 L2 16 A1", "line 2: outlet A1 is listed twice"),
         ]:
             with self.subTest(contents), self.assertRaisesRegex(outletmap.MapError, message):
                 load(contents)
+
+    def test_compares_other_letters_exactly(self):
+        for one, other in [("É", "é"), ("ß", "ss"), ("\N{KELVIN SIGN}", "k"), ("[", "{")]:
+            with self.subTest(one):
+                lines = ["%s %s L1 16 A1" % (one, one), "%s %s L2 16 A2" % (one, other), "%s B1 L3 16 A3" % other]
+                self.assertEqual(outletmap.parse(lines).outlets(), ["A1", "A2", "A3"])
 
     def test_refuses_a_bad_rating(self):
         for rating in ["0", "-1", "1000.001", "1.0001", "16A", "NaN", "1e2"]:
