@@ -6,7 +6,10 @@ const uneven = "A1 3 web\nA2 4 db\nA3 1 web\nA4 1 db\nA5 0\nA6 0\nend\n"
 const suggested =
   "move web from A1 (branch B1, L1) to A5 (branch B3, L3): strip A goes from 7/2/0 A to 4/2/3 A"
 
-const folders = ["hall", "bad_phase", "joined", "strip_capitals", "branch_capitals", "two_strips"]
+const folders = [
+  "hall", "bad_phase", "joined", "strip_capitals", "branch_capitals", "two_strips", "small_breaker",
+  "third_cord",
+]
 
 // The library reads the real testdata/, but main looks for the folder on the simulated disk.
 fn with_tool(scene: fn()) {
@@ -138,5 +141,40 @@ test "outlets, and branches of different strips, may differ only in capitals" wi
       stdout: "reading 1: move web from A1 (branch B1, L1) to A3 (branch B2, L2): "
         + "strip A goes from 7/0/0 A to 4/3/0 A\n",
     }
+  })
+}
+
+const move_web = "move web from A1 (branch B1, L1) to A5 (branch B3, L3): strip A goes from"
+const idle_caution = "CAUTION: no other cord of it draws current, so it may lose power"
+
+test "a server whose other cord is idle is moved last, and with a caution" with scenarios {
+  feed = "A1 3 web\nA2 4 db\nA3 0 web\nA4 2 db\nA5 0\nA6 0\nend\n"
+    + "A1 3 web\nA2 4 db\nA3 0.001 web\nA4 2 db\nA5 0\nA6 0\nend\n"
+    + "A1 3 web\nA2 4 db\nA3 0 web\nA4 0 db\nA5 0\nA6 0\nend\n"
+  with_tool(() => {
+    expect run_command("testdata/hall", input: feed) == CommandResult {
+      stdout: "reading 1: move db from A2 (branch B1, L1) to A5 (branch B3, L3): "
+        + "strip A goes from 7/2/0 A to 3/2/4 A\n"
+        + "reading 2: {move_web} 7/2.001/0 A to 4/2.001/3 A\n"
+        + "reading 3: {move_web} 7/0/0 A to 4/0/3 A. {idle_caution}\n",
+    }
+  })
+}
+
+test "both cautions are given, and count the same as one" with scenarios {
+  feed = "A1 3 web\nA2 4 db\nA3 0 web\nA4 2 log\nA5 0\nA6 0\nend\n"
+  with_tool(() => {
+    expect run_command("testdata/small_breaker", input: feed) == CommandResult {
+      stdout: "reading 1: {move_web} 7/2/0 A to 4/2/3 A. {idle_caution}. "
+        + "CAUTION: while it's unplugged, branch B2 of strip A may exceed its rating\n",
+    }
+  })
+}
+
+test "one other cord that draws current is enough, on any strip" with scenarios {
+  feed = "A1 3 web\nA2 4 db\nA3 0 web\nA4 2 db\nA5 0\nA6 0\nB1 1 web\nend\n"
+  with_tool(() => {
+    expect run_command("testdata/third_cord", input: feed)
+      == CommandResult { stdout: "reading 1: {suggested}\n" }
   })
 }
