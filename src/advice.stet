@@ -68,12 +68,26 @@ spec fn are_currents_of(shown: PhaseCurrents, cords: [Cord], strip: Text) -> Boo
     and shown.l3 == F64(phase_load(cords, strip, :l3))
 }
 
+// The reading shows this cord's server drawing current from another outlet.
+pub spec fn has_other_power(reading: Reading, cord: Cord) -> Bool {
+  any outlet, usage in reading {
+    outlet != cord.outlet.name
+      and usage is :powers(server, current)
+      and server == cord.server
+      and current > 0
+  }
+}
+
 pub fn advise(layout: Layout, reading: Reading) -> Advice {
   // Names are compared exactly from here on.
   proved require outlet_map.has_one_spelling(layout), readings.has_one_spelling(reading)
   claim (result is :move(_) | :no_move(_)) == matches(layout, reading)
   claim if result is :move(suggestion) {
     suggestion.is_right_for(cords_of(layout, reading)) and is_free(layout, reading, suggestion.to)
+  }
+
+  claim if result is :move(suggestion) {
+    if suggestion.risk is none { has_other_power(reading, suggestion.cord) }
   }
 
   claim if result is :no_move(_) {

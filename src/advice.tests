@@ -98,9 +98,12 @@ test "the advice is the model's, word for word" (seed: u64) {
 test "the drawn halls reach every kind of advice" {
   var rng = random.new(1), lines = List<Text>()
   for _ in 0..2000 { lines.push(expect_same_as_model(draw_hall(edit rng))) }
-  for ending in [" A", "lose power", "exceed its rating", "within the rules", "of strip B"] {
+  for ending in [" A", "will lose power", "exceed its rating", "within the rules", "of strip B"] {
     expect lines.count(line => line.ends_with(ending)) >= 20
   }
+
+  expect lines.any(line => line.ends_with("may lose power"))
+  expect lines.any(line => line.contains("may lose power. CAUTION: while"))
 }
 
 test "a reading with any one line left out gets no advice" (seed: u64) {

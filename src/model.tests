@@ -46,16 +46,22 @@ fn caution(cords: [Cord], index: Int) -> Text {
     return ". CAUTION: this is its only cord, so it will lose power"
   }
 
+  idle = if others.all(other => other.current == 0) {
+    ". CAUTION: no other cord of it draws current, so it may lose power"
+  } else {
+    ""
+  }
+
   for other in others {
     var meanwhile = copy cords
     meanwhile[index].outlet = other.outlet
     branch = other.outlet.branch
     if branch != mover.outlet.branch and is_overloaded(meanwhile, branch) {
-      return ". CAUTION: while it's unplugged, {branch_text(branch)} may exceed its rating"
+      return "{idle}. CAUTION: while it's unplugged, {branch_text(branch)} may exceed its rating"
     }
   }
 
-  ""
+  idle
 }
 
 // The whole line of advice. The cords and the free outlets are in the map's order.
