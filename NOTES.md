@@ -4,7 +4,6 @@
 - **Whose highest phase current, if the map has several strips?** We take it to be the strip's own. A cord stays on its strip, and the move lowers that strip's highest phase. The hall's totals aren't balanced, and a move can make them worse: beside a strip at 0/2/9 A, taking one from 7/0/0 A to 4/0/3 A raises the hall's L3 from 9 A to 12 A.
 - **Is L1 on one strip the same phase as L1 on another?** We take it to be, so a server's cords are kept on different phases even when they're on different strips.
 - **What if a branch is already over its rating?** We read "no branch exceeds its breaker rating" to the letter. Until that branch is relieved, the only moves suggested, on any strip, are those that bring it back within its rating.
-- **Can a cord that draws 0 A take over its server?** We assume so, as with a standby supply, so moving the other cord gets no caution. If that supply is dead, the move powers the server off. The alternative is a caution whenever a server's other cords are all idle.
 
 ## Rules that must always hold
 1. A suggested move strictly lowers the highest phase current of its strip.
@@ -15,14 +14,15 @@
 6. A cord is only sent to a free outlet of its own strip.
 7. Advice never comes from a map that was changed or removed before the reading ended.
 8. No move is suggested from a reading or a map that spells one server, strip or branch with different capitals.
+9. A move with no caution leaves its server another cord that is drawing current.
 
 ## Other rules
-- Of the allowed moves, those with no caution come first, then those on the strip with the highest peak, then the lowest new peak, and then the highest new lowest phase. A tie goes to the outlets that come first in the map.
+- Of the allowed moves, those with no caution come first, and two cautions count the same as one. Then come those on the strip with the highest peak, then the lowest new peak, and then the highest new lowest phase. A tie goes to the outlets that come first in the map.
 - A cord is assumed to draw the same current after it's moved. Any gain counts, even a milliamp.
 - If two phases share a strip's peak, no single move lowers it, so that strip gets none.
 - A server whose cords already share a phase doesn't stop other servers' cords from being moved.
 - When there's no move, the line names any branches that are over their ratings.
-- An outlet that draws current with no server named spoils its reading, since it may be some server's other cord. An outlet with a server and 0 A isn't free.
+- An outlet that draws current with no server named spoils its reading, since it may be some server's other cord. A cord that draws 0 A still takes up its outlet and its phase.
 - A server's name with a character that can't be seen, such as a no-break space, a joiner or a control character, spoils its reading. One in a strip's or a branch's name makes the map unavailable.
 - Other capitals are the last mistake that's looked for on a line, in the feed and in the map. A bad line of the feed is reported ahead of any outlet that isn't in the map.
 - The map is read when the advisor gets to a reading's `end`. If readings have queued up, that may be a newer map than the one that stood when it was sent, but never an older one.

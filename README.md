@@ -9,7 +9,7 @@ Building needs Python 3.11 or later and a C compiler. Keep the folder main.forei
     reading 1: move web from A1 (branch B1, L1) to A5 (branch B3, L3): strip A goes from 7/2/0 A to 4/2/3 A
     reading 2: no move: none lowers a strip's highest phase within the rules
 
-The currents are those of L1/L2/L3. For live use, pipe the meter's feed in. Each reading gets one line, which replaces all earlier advice. A line ends in a CAUTION if the cord is its server's only one, or if unplugging it might overload the branch of its other cord.
+The currents are those of L1/L2/L3. For live use, pipe the meter's feed in. Each reading gets one line, which replaces all earlier advice. A line ends in a CAUTION if the cord is its server's only one, or if all of its other cords draw exactly 0 A, since their supplies may be dead. It also gets one, after that, if unplugging the cord might overload the branch of another of the server's cords.
 
 **The map** is outlets.map, in the folder that you name. It has a line for each branch. An outlet's name is unique in the file. You can edit or replace it while the advisor runs, and each reading is judged by the map as it stands at that reading's `end`. While the file is missing or has a mistake, there's no advice.
 
@@ -29,6 +29,7 @@ A bad reading or an unavailable map gets `no advice` and the reason, and the adv
 - It leaves each strip's total current the same.
 - It never puts a cord on a phase that another cord of its server is on. A server that could survive the loss of any one phase still can.
 - After it, no branch is over its breaker rating.
+- It has a caution about losing power if and only if the reading shows no other cord of its server drawing current.
 - The currents that are worked out for it are the strip's, before and after the move.
 - The advice is `no move` only if these rules allow none, and it then lists exactly the branches that are over their ratings.
 - The advice is a move or `no move` if and only if asking for the layout succeeded, no line of the reading was refused, and the reading names just the map's outlets. The layout is what the library answered for that same reading.
@@ -44,7 +45,7 @@ A bad reading or an unavailable map gets `no advice` and the reason, and the adv
 - The Python library: reading the map file, and refusing one that lists an outlet or a branch twice, or spells a name in two ways.
 - That a valid line of the feed is accepted, that its amps are read as the right number, which bad line and mistake are named, and that the main loop hands on every line and every reading.
 - That a server, a strip or a branch is refused if its name has a character that can't be seen.
-- That the move is the best of those allowed, the cautions, and the wording of each line, including how its numbers are written. Whole lines of advice are compared with a slow model's, on random halls.
+- That the move is the best of those allowed, which of the two cautions about losing power it gets, the caution about a rating, and the wording of each line, including how its numbers are written. Whole lines of advice are compared with a slow model's, on random halls.
 - That the library's answer comes from the file as it stands. A script edits the map in five ways during a run, and compares each answer with a new advisor's.
 - That a working library counts as available, that a crash, a hang or a bad map file doesn't, and the reload afterward. Scripts kill the real library, and make it hang.
 

@@ -13,7 +13,7 @@ pub data Suggestion {
   to: Outlet,
   now: PhaseCurrents,
   after: PhaseCurrents,
-  risk: Risk?,
+  risks: List<Risk>,
 }
 
 pub type Advice =
@@ -68,6 +68,10 @@ spec fn are_currents_of(shown: PhaseCurrents, cords: [Cord], strip: Text) -> Boo
     and shown.l3 == F64(phase_load(cords, strip, :l3))
 }
 
+pub spec fn Suggestion.warns_of_power(self) -> Bool {
+  @risks.has(:powers_off) or @risks.has(:others_idle)
+}
+
 // The reading shows this cord's server drawing current from another outlet.
 pub spec fn has_other_power(reading: Reading, cord: Cord) -> Bool {
   any outlet, usage in reading {
@@ -87,7 +91,7 @@ pub fn advise(layout: Layout, reading: Reading) -> Advice {
   }
 
   claim if result is :move(suggestion) {
-    if suggestion.risk is none { has_other_power(reading, suggestion.cord) }
+    suggestion.warns_of_power() == not has_other_power(reading, suggestion.cord)
   }
 
   claim if result is :no_move(_) {
@@ -126,13 +130,54 @@ pub fn advise(layout: Layout, reading: Reading) -> Advice {
   }
 
   prove hall.cords == cords_of(layout, reading)
+  proof backups_are_in_the_reading(layout, reading)
   suggest(Judge.new(hall), free)
+}
+
+proof fn backups_are_in_the_reading(layout: Layout, reading: Reading) {
+  require matches(layout, reading)
+
+  spec cords = cords_of(layout, reading)
+  claim every cord in cords {
+    risks.has_backup(cords, cord) == has_other_power(reading, cord)
+  } by {
+    backup_is_in_the_reading(layout, reading, cord)
+  }
+}
+
+proof fn backup_is_in_the_reading(layout: Layout, reading: Reading, cord: Cord) {
+  require matches(layout, reading), cords_of(layout, reading).has(cord)
+
+  spec cords = cords_of(layout, reading)
+  claim risks.has_backup(cords, cord) == has_other_power(reading, cord)
+
+  no_outlet_has_two_cords(layout.entry_list(), reading, cord.outlet.name)
+  prove layout.entry_list().count(entry => entry.key == cord.outlet.name) <= 1
+  if cords.find(cord) is some(at) {
+    others = cords.without(at)
+    prove others.count(other => other.outlet.name == cord.outlet.name) == 0
+    prove wiring.server_load(cords, cord.server)
+      == wiring.server_load(others, cord.server) + cord.current.units
+    prove risks.has_backup(cords, cord)
+      == any other in others { other.server == cord.server and other.current > 0 }
+    prove every other in others { other.outlet.name != cord.outlet.name and cords.has(other) }
+    prove every other in cords { other == cord or others.has(other) }
+  }
+}
+
+proof fn no_outlet_has_two_cords(outlets: [MapEntry<Text, Branch>], reading: Reading, name: Text) {
+  claim cords_in(outlets, reading).count(cord => cord.outlet.name == name)
+    <= outlets.count(entry => entry.key == name)
 }
 
 fn suggest(judge: Judge, free: [Outlet]) -> Advice {
   claim result is :move(_) | :no_move(_)
   claim if result is :move(suggestion) {
     suggestion.is_right_for(judge.hall.cords) and free.has(suggestion.to)
+  }
+
+  claim if result is :move(suggestion) {
+    suggestion.warns_of_power() == not risks.has_backup(judge.hall.cords, suggestion.cord)
   }
 
   claim if result is :no_move(overloaded) { overloaded == judge.overloaded }
@@ -148,7 +193,7 @@ fn suggest(judge: Judge, free: [Outlet]) -> Advice {
     to: move.to,
     now: judge.hall.currents(move.to.branch.strip),
     after: rules.currents_after(judge.hall, move),
-    risk: supplies.risk_of_unplugging(judge.hall, cord),
+    risks: supplies.risks_of_unplugging(judge.hall, cord),
   })
 }
 
@@ -168,15 +213,17 @@ pub fn Advice.describe(self) -> Text {
 }
 
 fn Suggestion.describe(self) -> Text {
-  caution = match @risk {
-    none => ""
-    some(:powers_off) => ". CAUTION: this is its only cord, so it will lose power"
-    some(:overloads(branch)) =>
-      ". CAUTION: while it's unplugged, {branch.describe()} may exceed its rating"
-  }
-
+  cautions = @risks.map(risk => ". CAUTION: {caution(risk)}").join("")
   "move {@cord.server} from {place(@cord.outlet)} to {place(@to)}: "
-    + "strip {@to.branch.strip} goes from {in_amps(@now)} to {in_amps(@after)}{caution}"
+    + "strip {@to.branch.strip} goes from {in_amps(@now)} to {in_amps(@after)}{cautions}"
+}
+
+fn caution(risk: Risk) -> Text {
+  match risk {
+    :powers_off => "this is its only cord, so it will lose power"
+    :others_idle => "no other cord of it draws current, so it may lose power"
+    :overloads(branch) => "while it's unplugged, {branch.describe()} may exceed its rating"
+  }
 }
 
 fn place(outlet: Outlet) -> Text {

@@ -55,11 +55,14 @@ fn draw_milliamps(edit rng: random.Rng, below: Int) -> Int {
 }
 
 fn draw_hall(edit rng: random.Rng) -> DrawnHall {
+  // Both cautions at once take an idle cord on a branch that's nearly full.
+  is_frail = rng.below(2) == 0
+
   // The two strips have the same names for their branches, but not the same phases or ratings.
   var branches = List<Branch>()
   for strip in ["A", "B"] {
     for name in ["B1", "B2", "B3", "B4"] {
-      rating = amps(7000 + draw_milliamps(edit rng, 10))
+      rating = amps((if is_frail { 2000 } else { 7000 }) + draw_milliamps(edit rng, 10))
       branches.push(Branch { strip, name, phase: Phase.all[rng.below(3)], rating })
     }
   }
@@ -73,7 +76,7 @@ fn draw_hall(edit rng: random.Rng) -> DrawnHall {
       hall.free.push(at)
     } else {
       server = "s{rng.below(8)}"
-      milliamps = draw_milliamps(edit rng, 6)
+      milliamps = if is_frail and rng.below(2) == 0 { 0 } else { draw_milliamps(edit rng, 6) }
       hall.lines.push("{at.name} {model.amps_text(milliamps)} {server}")
       hall.cords.push(Cord { server, outlet: at, current: amps(milliamps) })
     }
@@ -97,13 +100,15 @@ test "the advice is the model's, word for word" (seed: u64) {
 
 test "the drawn halls reach every kind of advice" {
   var rng = random.new(1), lines = List<Text>()
-  for _ in 0..2000 { lines.push(expect_same_as_model(draw_hall(edit rng))) }
-  for ending in [" A", "will lose power", "exceed its rating", "within the rules", "of strip B"] {
+  for _ in 0..4000 { lines.push(expect_same_as_model(draw_hall(edit rng))) }
+  for ending in [
+    " A", "will lose power", "may lose power", "exceed its rating", "within the rules",
+    "of strip B",
+  ] {
     expect lines.count(line => line.ends_with(ending)) >= 20
   }
 
-  expect lines.any(line => line.ends_with("may lose power"))
-  expect lines.any(line => line.contains("may lose power. CAUTION: while"))
+  expect lines.count(line => line.contains("may lose power. CAUTION: while")) >= 5
 }
 
 test "a reading with any one line left out gets no advice" (seed: u64) {

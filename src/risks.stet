@@ -3,6 +3,7 @@ import ./wiring { Branch, Cord, Wiring }
 
 pub type Risk =
   | powers_off         // It's the server's only cord.
+  | others_idle        // None of its other cords draws current, so their supplies may be dead.
   | overloads(Branch)  // The branch of another of its cords can't take over the current.
 
 // The branch of each of a server's cords.
@@ -17,12 +18,25 @@ pub fn Supplies.of(hall: Wiring) -> Supplies {
   Supplies { by_server }
 }
 
-// Assumes the worst, which is that one other cord takes over all of the current.
-pub fn Supplies.risk_of_unplugging(self, hall: Wiring, cord: Cord) -> Risk? {
-  branches = @by_server.get(cord.server) else panic("the cord is one of the hall's")
-  if branches.size == 1 { return :powers_off }
+// The cord's server draws more than this cord carries.
+pub spec fn has_backup(cords: [Cord], cord: Cord) -> Bool {
+  wiring.server_load(cords, cord.server) > cord.current.units
+}
 
-  :overloads(try branches.first_where(branch => {
+// Assumes the worst, which is that one other cord takes over all of the current.
+pub fn Supplies.risks_of_unplugging(self, hall: Wiring, cord: Cord) -> List<Risk> {
+  claim (result.has(:powers_off) or result.has(:others_idle)) == not has_backup(hall.cords, cord)
+
+  branches = @by_server.get(cord.server) else panic("the cord is one of the hall's")
+  var risks = List<Risk>()
+  if hall.draw(cord.server) <= cord.current.units {
+    risks.push(if branches.size == 1 { :powers_off } else { :others_idle })
+  }
+
+  overloaded = branches.first_where(branch => {
     branch != cord.outlet.branch and hall.load(branch) + cord.current.units > branch.rating.units
-  }))
+  })
+
+  if overloaded is some(branch) { risks.push(:overloads(branch)) }
+  risks
 }

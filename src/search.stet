@@ -78,7 +78,7 @@ fn targets_by_strip(free: [Outlet]) -> Map<Text, List<Size>> {
 // Lower is better: a move with no risk, then the busiest strip, then the lowest peak, and then the
 // most even phases.
 fn rank(judge: Judge, supplies: Supplies, move: Move) -> (Bool, F64, F64, F64) {
-  is_risky = supplies.risk_of_unplugging(judge.hall, judge.hall.cords[move.cord]) is not none
+  is_risky = not supplies.risks_of_unplugging(judge.hall, judge.hall.cords[move.cord]).is_empty()
   now = judge.hall.currents(move.to.branch.strip)
   after = rules.currents_after(judge.hall, move)
   (is_risky, -now.highest(), after.highest(), -after.lowest())

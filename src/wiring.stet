@@ -17,6 +17,7 @@ pub type Wiring {
   by_strip: Map<Text, PhaseCurrents> = Map(),
   by_branch: Map<Branch, Int> = Map(),
   by_server: Map<(Text, Phase), Int> = Map(),
+  server_loads: Map<Text, Int> = Map(),
 }
   claim @cords.size <= max_cords
   claim every strip: Text, phase: Phase {
@@ -27,6 +28,9 @@ pub type Wiring {
   }
   claim every server: Text, phase: Phase {
     (@by_server.get((server, phase)) else 0) == cords_on(@cords, server, phase)
+  }
+  claim every server: Text {
+    (@server_loads.get(server) else 0) == server_load(@cords, server)
   }
 
 // The milliamps on one phase of a strip.
@@ -40,6 +44,11 @@ pub spec fn phase_load(cords: [Cord], strip: Text, phase: Phase) -> Int {
 // The milliamps through a branch's breaker.
 pub spec fn branch_load(cords: [Cord], branch: Branch) -> Int {
   cords.sum(cord => if cord.outlet.branch == branch { cord.current.units } else { 0 })
+}
+
+// The milliamps that a server draws through all of its cords.
+pub spec fn server_load(cords: [Cord], server: Text) -> Int {
+  cords.sum(cord => if cord.server == server { cord.current.units } else { 0 })
 }
 
 // How many of a server's cords are on a phase, on any strip.
@@ -66,6 +75,7 @@ pub fn Wiring.plug(edit self, cord: Cord) {
   @by_strip[branch.strip] = currents
   @by_branch.get_or_insert(branch, 0) += cord.current.units
   @by_server.increment((cord.server, branch.phase))
+  @server_loads.get_or_insert(cord.server, 0) += cord.current.units
   @cords.push(cord)
 }
 
@@ -80,6 +90,13 @@ pub fn Wiring.load(self, branch: Branch) -> Int {
   claim result == branch_load(@cords, branch)
 
   @by_branch.get(branch) else 0
+}
+
+// In milliamps.
+pub fn Wiring.draw(self, server: Text) -> Int {
+  claim result == server_load(@cords, server)
+
+  @server_loads.get(server) else 0
 }
 
 pub fn Wiring.has_cord_on(self, server: Text, phase: Phase) -> Bool {
