@@ -1,9 +1,7 @@
 # Notes
 
 ## Open questions about the spec
-- **Whose highest phase current, if the map has several strips?** We take it to be the strip's own. A cord stays on its strip, and the move lowers that strip's highest phase. The hall's totals aren't balanced, and a move can make them worse: beside a strip at 0/2/9 A, taking one from 7/0/0 A to 4/0/3 A raises the hall's L3 from 9 A to 12 A.
-- **Is L1 on one strip the same phase as L1 on another?** We take it to be, so a server's cords are kept on different phases even when they're on different strips.
-- **What if a branch is already over its rating?** We read "no branch exceeds its breaker rating" to the letter. Until that branch is relieved, the only moves suggested, on any strip, are those that bring it back within its rating.
+None.
 
 ## Rules that must always hold
 1. A suggested move strictly lowers the highest phase current of its strip.
@@ -17,6 +15,9 @@
 9. A move with no caution leaves its server another cord that is drawing current.
 
 ## Other rules
+- The highest phase current is each strip's own. The hall's totals aren't balanced, so a move can raise the hall's highest phase.
+- L1 to L3 are the same phases on every strip, so a server's cords are kept on different phases even when they're on different strips.
+- While a branch is over its rating, the only moves suggested, on any strip, are those that leave no branch over.
 - Of the allowed moves, those with no caution come first, and two cautions count the same as one. Then come those on the strip with the highest peak, then the lowest new peak, and then the highest new lowest phase. A tie goes to the outlets that come first in the map.
 - A cord is assumed to draw the same current after it's moved. Any gain counts, even a milliamp.
 - If two phases share a strip's peak, no single move lowers it, so that strip gets none.
