@@ -134,6 +134,7 @@ pub fn advise(layout: Layout, reading: Reading) -> Advice {
   suggest(Judge.new(hall), free)
 }
 
+// A server draws more than one of its cords does just when another of its outlets shows a current.
 proof fn backups_are_in_the_reading(layout: Layout, reading: Reading) {
   require matches(layout, reading)
 
@@ -152,16 +153,16 @@ proof fn backup_is_in_the_reading(layout: Layout, reading: Reading, cord: Cord) 
   claim risks.has_backup(cords, cord) == has_other_power(reading, cord)
 
   no_outlet_has_two_cords(layout.entry_list(), reading, cord.outlet.name)
-  prove layout.entry_list().count(entry => entry.key == cord.outlet.name) <= 1
   if cords.find(cord) is some(at) {
     others = cords.without(at)
+
+    // The rest are in other outlets, and carry whatever else the server draws.
     prove others.count(other => other.outlet.name == cord.outlet.name) == 0
     prove wiring.server_load(cords, cord.server)
       == wiring.server_load(others, cord.server) + cord.current.units
     prove risks.has_backup(cords, cord)
       == any other in others { other.server == cord.server and other.current > 0 }
     prove every other in others { other.outlet.name != cord.outlet.name and cords.has(other) }
-    prove every other in cords { other == cord or others.has(other) }
   }
 }
 
