@@ -49,4 +49,4 @@ A bad reading or an unavailable map gets `no advice` and the reason, and the adv
 - That the library's answer comes from the file as it stands. A script edits the map in five ways during a run, and compares each answer with a new advisor's.
 - That a working library counts as available, that a crash, a hang or a bad map file doesn't, and the reload afterward. Scripts kill the real library, and make it hang.
 
-A reading of 48,000 outlets takes about 0.2 s.
+A reading of 48,000 outlets takes 0.2 to 0.3 s, and about 0.1 s more if the map has just been edited.

@@ -18,7 +18,7 @@ pub fn best_move(judge: Judge, supplies: Supplies, free: [Outlet]) -> Move? {
   }
 
   targets = targets_by_strip(free)
-  var best: Move? = none
+  var best: Move? = none, best_rank = (false, 0.0, 0.0, 0.0)
   for index, cord in judge.hall.cords {
     invariant if best is none {
       every done in 0..index { has_no_move(judge.hall.cords, done, free) }
@@ -39,11 +39,11 @@ pub fn best_move(judge: Judge, supplies: Supplies, free: [Outlet]) -> Move? {
 
       move = Move { cord: index, to: free[at] }
       if not judge.allows(move) { continue }
-      if best is some(rival) and rank(judge, supplies, rival) <= rank(judge, supplies, move) {
-        continue
+      move_rank = rank(judge, supplies, move)
+      if best is none or move_rank < best_rank {
+        best = move
+        best_rank = move_rank
       }
-
-      best = move
     }
 
     prove every to in free {
