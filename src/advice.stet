@@ -1,6 +1,6 @@
 // Turns a layout and a reading into one line of advice.
 import ./outlet_map { Layout }
-import ./phases { PhaseCurrents }
+import ./phases { Amps, PhaseCurrents }
 import ./readings { Mistake, Reading, Usage }
 import ./risks { Risk, Supplies }
 import ./rules { Judge, Move }
@@ -18,7 +18,7 @@ pub data Suggestion {
 
 pub type Advice =
   | move(Suggestion)
-  | no_move(overloaded: List<Branch>)
+  | no_move(overloaded: List<Branch>, least_gain: Amps)
   | map_unavailable(reason: Text)
   | bad_line(number: Int, Mistake)
   | unknown_outlet(Text)
@@ -61,6 +61,12 @@ pub spec fn Suggestion.is_right_for(self, cords: [Cord]) -> Bool {
   }
 }
 
+pub spec fn Suggestion.is_worth_making(self, cords: [Cord], least_gain: Amps) -> Bool {
+  any at in 0..cords.size {
+    cords[at] == @cord and rules.is_worth_making(cords, Move { cord: at, to: @to }, least_gain)
+  }
+}
+
 // This names the fields that are printed, and doesn't trust `PhaseCurrents.on` to pick them.
 spec fn are_currents_of(shown: PhaseCurrents, cords: [Cord], strip: Text) -> Bool {
   shown.l1 == F64(phase_load(cords, strip, :l1))
@@ -82,10 +88,10 @@ pub spec fn has_other_power(reading: Reading, cord: Cord) -> Bool {
   }
 }
 
-pub fn advise(layout: Layout, reading: Reading) -> Advice {
+pub fn advise(layout: Layout, reading: Reading, least_gain: Amps) -> Advice {
   // Names are compared exactly from here on.
   proved require outlet_map.has_one_spelling(layout), readings.has_one_spelling(reading)
-  claim (result is :move(_) | :no_move(_)) == matches(layout, reading)
+  claim (result is :move(_) | :no_move(_, _)) == matches(layout, reading)
   claim if result is :move(suggestion) {
     suggestion.is_right_for(cords_of(layout, reading)) and is_free(layout, reading, suggestion.to)
   }
@@ -94,13 +100,18 @@ pub fn advise(layout: Layout, reading: Reading) -> Advice {
     suggestion.warns_of_power() == not has_other_power(reading, suggestion.cord)
   }
 
-  claim if result is :no_move(_) {
+  claim if result is :move(suggestion) {
+    suggestion.is_worth_making(cords_of(layout, reading), least_gain)
+  }
+
+  claim if result is :no_move(_, _) {
     every move: Move {
-      not (rules.keeps_rules(cords_of(layout, reading), move) and is_free(layout, reading, move.to))
+      not (rules.is_worth_making(cords_of(layout, reading), move, least_gain)
+        and is_free(layout, reading, move.to))
     }
   }
 
-  claim if result is :no_move(overloaded) {
+  claim if result is :no_move(overloaded, _) {
     every branch: Branch {
       overloaded.has(branch)
         == (branch_load(cords_of(layout, reading), branch) > branch.rating.units)
@@ -131,7 +142,7 @@ pub fn advise(layout: Layout, reading: Reading) -> Advice {
 
   prove hall.cords == cords_of(layout, reading)
   proof backups_are_in_the_reading(layout, reading)
-  suggest(Judge.new(hall), free)
+  suggest(Judge.new(hall), free, least_gain)
 }
 
 // A server draws more than one of its cords does just when another of its outlets shows a current.
@@ -171,8 +182,8 @@ proof fn no_outlet_has_two_cords(outlets: [MapEntry<Text, Branch>], reading: Rea
     <= outlets.count(entry => entry.key == name)
 }
 
-fn suggest(judge: Judge, free: [Outlet]) -> Advice {
-  claim result is :move(_) | :no_move(_)
+fn suggest(judge: Judge, free: [Outlet], least_gain: Amps) -> Advice {
+  claim result is :move(_) | :no_move(_, _)
   claim if result is :move(suggestion) {
     suggestion.is_right_for(judge.hall.cords) and free.has(suggestion.to)
   }
@@ -181,13 +192,18 @@ fn suggest(judge: Judge, free: [Outlet]) -> Advice {
     suggestion.warns_of_power() == not risks.has_backup(judge.hall.cords, suggestion.cord)
   }
 
-  claim if result is :no_move(overloaded) { overloaded == judge.overloaded }
-  claim if result is :no_move(_) {
-    every cord in 0..judge.hall.cords.size { search.has_no_move(judge.hall.cords, cord, free) }
+  claim if result is :move(suggestion) { suggestion.is_worth_making(judge.hall.cords, least_gain) }
+  claim if result is :no_move(overloaded, _) { overloaded == judge.overloaded }
+  claim if result is :no_move(_, _) {
+    every cord in 0..judge.hall.cords.size {
+      search.has_no_move(judge.hall.cords, cord, free, least_gain)
+    }
   }
 
   supplies = Supplies.of(judge.hall)
-  move = search.best_move(judge, supplies, free) else return :no_move(judge.overloaded)
+  move = search.best_move(judge, supplies, free, least_gain)
+    else return :no_move(judge.overloaded, least_gain)
+
   cord = judge.hall.cords[move.cord]
   :move(Suggestion {
     cord,
@@ -201,8 +217,10 @@ fn suggest(judge: Judge, free: [Outlet]) -> Advice {
 pub fn Advice.describe(self) -> Text {
   match self {
     :move(suggestion) => suggestion.describe()
-    :no_move([]) => "no move: none lowers a strip's highest phase within the rules"
-    :no_move(overloaded) => {
+    :no_move([], least_gain) if least_gain > 0 =>
+      "no move: none gains {least_gain.text().without_trailing_zeros()} A within the rules"
+    :no_move([], _) => "no move: none lowers a strip's highest phase within the rules"
+    :no_move(overloaded, _) => {
       names = overloaded.map(branch => branch.describe()).join(", ")
       "no move: OVER THE BREAKER RATING: {names}"
     }

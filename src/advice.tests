@@ -13,7 +13,7 @@ fn reading_of(lines: [Text]) -> Reading {
 // The advice for a reading, given as lines with commas between them.
 fn advice_for(outlets: Str, lines: Str) -> Text {
   layout = Map.of(outlets.words().list(), name => (copy name, outlet(name).branch))
-  advise(layout, reading_of(lines.split(',').map(line => copy line))).describe()
+  advise(layout, reading_of(lines.split(',').map(line => copy line)), 0).describe()
 }
 
 expect advice_for("A1x A1y A2x A2y A3x", "A3x 0, A1x 2.5 web, A1y 4.125 db, A2x 1 web, A2y 1 db")
@@ -87,9 +87,9 @@ fn draw_hall(edit rng: random.Rng) -> DrawnHall {
 }
 
 // Goes from the feed's text to the line that's printed, and returns that.
-fn expect_same_as_model(hall: DrawnHall) -> Text {
-  line = advise(hall.layout, reading_of(hall.lines)).describe()
-  expect line == model.advice(hall.cords, hall.free)
+fn expect_same_as_model(hall: DrawnHall, least_gain: Int = 0) -> Text {
+  line = advise(hall.layout, reading_of(hall.lines), amps(least_gain)).describe()
+  expect line == model.advice(hall.cords, hall.free, least_gain)
   line
 }
 
@@ -111,8 +111,20 @@ test "the drawn halls reach every kind of advice" {
   expect lines.count(line => line.contains("may lose power. CAUTION: while")) >= 5
 }
 
+test "with a least gain, the advice is the model's too" {
+  var rng = random.new(2), other_moves = 0, no_moves = 0
+  for _ in 0..4000 {
+    hall = draw_hall(edit rng)
+    line = expect_same_as_model(hall, draw_milliamps(edit rng, 4))
+    if line == expect_same_as_model(hall) { continue }
+    if line.starts_with("move") { other_moves += 1 } else { no_moves += 1 }
+  }
+
+  expect other_moves >= 20 and no_moves >= 20
+}
+
 test "a reading with any one line left out gets no advice" (seed: u64) {
   var rng = random.new(seed), hall = draw_hall(edit rng)
   lost = hall.lines.pop() else return
-  expect advise(hall.layout, reading_of(hall.lines)) == :missing_outlet(lost.cut(' ').0)
+  expect advise(hall.layout, reading_of(hall.lines), 0) == :missing_outlet(lost.cut(' ').0)
 }

@@ -1,4 +1,4 @@
-// advisor FOLDER < FEED
+// advisor [--least-gain AMPS] FOLDER < FEED
 //
 // Prints a line of advice for each reading in the feed, until the feed ends.
 import cli
@@ -8,30 +8,34 @@ import printf
 import tasks
 import ./advice { Advice }
 import ./outlet_map { OutletMap }
+import ./phases { Amps }
 import ./readings
 
 // Suggests cord moves that even out a power strip's phases. Reads currents from standard input.
 data Options {
   // The library's sandbox needs a folder, to see a map that has been replaced.
-  folder: cli.File,  // the folder that has outlets.map
+  folder: cli.File,      // the folder that has outlets.map
+  least_gain: Amps = 0,  // skip moves that gain less, unless a branch is over its rating
 }
 
-Options is cli.Cli { folder as "FOLDER" }
+Options is cli.Cli { folder as "FOLDER", least_gain as "--least-gain AMPS" }
 
 // The library is asked for every reading, so that no advice comes from a map that has been lost.
-fn respond(map: OutletMap, outcome: readings.Outcome) -> Advice {
+fn respond(map: OutletMap, outcome: readings.Outcome, least_gain: Amps) -> Advice {
   proved require if outcome is :complete(reading) { readings.has_one_spelling(reading) }
   claim outlet_map.layout.calls.size == 1
   claim if result is not :map_unavailable(_) { outlet_map.layout returned _ }
   claim if outcome is :complete(reading) {
-    every outlet_map.layout(_) returned layout { identical(result, advice.advise(layout, reading)) }
+    every outlet_map.layout(_) returned layout {
+      identical(result, advice.advise(layout, reading, least_gain))
+    }
   }
 
   claim if outcome is :spoiled(_, _) { result is :bad_line(_, _) | :map_unavailable(_) }
 
   layout = outlet_map.layout(map) catch e { return :map_unavailable(e.reason) }
   match outcome {
-    :complete(reading) => advice.advise(layout, reading)
+    :complete(reading) => advice.advise(layout, reading, least_gain)
     :spoiled(line, mistake) => :bad_line(line, mistake)
   }
 }
@@ -43,27 +47,28 @@ fn advice_line(count: Int, given: Advice) -> Text {
 // Apart from --help, nothing else is printed, so all advice comes from `respond`.
 claim never uses Stdout except [answer, cli.read, cli.report]
 
-fn answer(map: OutletMap, count: Int, outcome: readings.Outcome) {
+fn answer(map: OutletMap, options: Options, count: Int, outcome: readings.Outcome) {
   proved require if outcome is :complete(reading) { readings.has_one_spelling(reading) }
   claim before io.write_stdout(line) {
-    last respond(_, asked) returned given
+    last respond(_, asked, least_gain) returned given
       and identical(asked, outcome)
+      and least_gain == options.least_gain
       and line == advice_line(count, given).bytes
   }
 
   claim never uses Stdout except [io.write_stdout]
   claim if succeeds { io.write_stdout.calls.size == 1 }
 
-  io.write_stdout(advice_line(count, respond(map, outcome)))
+  io.write_stdout(advice_line(count, respond(map, outcome, options.least_gain)))
 }
 
 // Returns the exit code.
-fn answer_feed(map: OutletMap) -> u8 {
+fn answer_feed(map: OutletMap, options: Options) -> u8 {
   var parser = readings.Parser.new(), count = 0
   io.each_stdin_line(line => {
     outcome = parser.add(line) else return
     count += 1
-    answer(map, count, outcome)
+    answer(map, options, count, outcome)
   }) catch e {
     return io.report(1, "advisor: {e}")
   }
@@ -87,5 +92,5 @@ fn main() -> u8 {
   map = outlet_map.open(grants.readable(options.folder.path()))
 
   // A return would wait for the library to close, which fails if it's hung. It has nothing to save.
-  tasks.quit(answer_feed(map))
+  tasks.quit(answer_feed(map, options))
 }

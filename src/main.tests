@@ -6,9 +6,11 @@ const uneven = "A1 3 web\nA2 4 db\nA3 1 web\nA4 1 db\nA5 0\nA6 0\nend\n"
 const suggested =
   "move web from A1 (branch B1, L1) to A5 (branch B3, L3): strip A goes from 7/2/0 A to 4/2/3 A"
 
+const none_lowers = "no move: none lowers a strip's highest phase within the rules"
+
 const folders = [
   "hall", "bad_phase", "joined", "strip_capitals", "branch_capitals", "two_strips", "small_breaker",
-  "third_cord",
+  "third_cord", "three_on_l1",
 ]
 
 // The library reads the real testdata/, but main looks for the folder on the simulated disk.
@@ -177,4 +179,104 @@ test "one other cord that draws current is enough, on any strip" with scenarios 
     expect run_command("testdata/third_cord", input: feed)
       == CommandResult { stdout: "reading 1: {suggested}\n" }
   })
+}
+
+// Each pair is a reading, with commas between its lines, and the answer to it.
+fn expect_answers(arguments: Str, turns: [(Str, Text)]) {
+  var input = "", stdout = ""
+  for at, (reading, answer) in turns {
+    input.add("{reading.replace(", ", "\n")}\nend\n")
+    stdout.add("reading {at + 1}: {answer}\n")
+  }
+
+  with_tool(() => {
+    expect run_command(arguments, input: input) == CommandResult { stdout }
+  })
+}
+
+test "a move has to gain enough, unless a branch is over its rating" with scenarios {
+  expect_answers("--least-gain 0.50 testdata/three_on_l1", [
+    (
+      "A1 0.5 web, A2 4 db, A7 0, A3 1 web, A4 1 db, A5 0, A6 0",
+      "move web from A1 (branch B1, L1) to A5 (branch B3, L3): "
+        + "strip A goes from 4.5/2/0 A to 4/2/0.5 A",
+    ),
+    (
+      "A1 0.499 web, A2 4 db, A7 0, A3 1 web, A4 1 db, A5 0, A6 0",
+      "no move: none gains 0.5 A within the rules",
+    ),
+    (
+      "A1 0.2 web, A2 7.9 db, A7 0, A3 1 web, A4 1 db, A5 0, A6 0",
+      "move web from A1 (branch B1, L1) to A5 (branch B3, L3): "
+        + "strip A goes from 8.1/2/0 A to 7.9/2/0.2 A",
+    ),
+    (
+      "A1 0.2 web, A2 2 db, A7 2 log, A3 1 web, A4 0, A5 0, A6 0",
+      "move db from A2 (branch B1, L1) to A5 (branch B3, L3): "
+        + "strip A goes from 4.2/1/0 A to 2.2/1/2 A. "
+        + "CAUTION: this is its only cord, so it will lose power",
+    ),
+    (
+      "A1 2 web, A2 2.1 db, A7 0, A3 2 web, A4 2 db, A5 0, A6 0",
+      "move web from A1 (branch B1, L1) to A5 (branch B3, L3): "
+        + "strip A goes from 4.1/4/0 A to 2.1/4/2 A",
+    ),
+    (
+      "A1 2 web, A2 2 db, A7 0, A3 2 web, A4 2 db, A5 0, A6 0",
+      "no move: none gains 0.5 A within the rules",
+    ),
+  ])
+}
+
+test "the least gain is written as a current in the feed is" with scenarios {
+  word = each(
+    "0.0005",
+    "0.5000",
+    "1000.001",
+    "-1",
+    "1e1",
+    "1,5",
+    "1_0",
+    "3A",
+    "NaN",
+    ".5",
+    "5.",
+    "+1",
+    "-0",
+    "0",
+    "007",
+    "1000",
+  )
+  with_tool(() => {
+    ended = run_command("--least-gain={word} testdata/hall")
+    expect ended.exit_code == if phases.read_amps(word) is none { 2 } else { 0 }
+    expect ended.stdout == ""
+  })
+}
+
+test "a least gain that's too fine, or is missing, is a wrong command line" with scenarios {
+  arguments = each("--least-gain 0.0005 testdata/hall", "testdata/hall --least-gain")
+  with_tool(() => {
+    ended = run_command(arguments, input: uneven)
+    expect ended.exit_code == 2 and ended.stdout == ""
+  })
+}
+
+test "a least gain of 0 changes nothing" with scenarios {
+  expect_answers("--least-gain 0.000 testdata/hall", [
+    (
+      "A1 0.001 web, A2 4 db, A3 1 web, A4 1 db, A5 0, A6 0",
+      "{move_web} 4.001/2/0 A to 4/2/0.001 A",
+    ),
+    ("A1 0, A2 4 db, A3 1 web, A4 1 db, A5 3 web, A6 0", none_lowers),
+  ])
+}
+
+test "a least gain keeps the zeros of a whole number" with scenarios {
+  expect_answers("--least-gain 100 testdata/hall", [
+    (
+      "A1 3 web, A2 4 db, A3 1 web, A4 1 db, A5 0, A6 0",
+      "no move: none gains 100 A within the rules",
+    ),
+  ])
 }

@@ -64,18 +64,30 @@ fn caution(cords: [Cord], index: Int) -> Text {
   idle
 }
 
+fn gain(cords: [Cord], index: Int, to: Outlet) -> Int {
+  var after = copy cords
+  after[index].outlet = to
+  was = phase_totals(cords, to.branch.strip)
+  now = phase_totals(after, to.branch.strip)
+  one = Int(cords[index].outlet.branch.phase)
+  other = Int(to.branch.phase)
+  max(was[one], was[other]) - max(now[one], now[other])
+}
+
 // The whole line of advice. The cords and the free outlets are in the map's order.
-pub fn advice(cords: [Cord], free: [Outlet]) -> Text {
+pub fn advice(cords: [Cord], free: [Outlet], least_gain: Int) -> Text {
+  is_urgent = cords.any(each => is_overloaded(cords, each.outlet.branch))
   var best: ((Bool, Int, Int, Int), Int, Outlet)? = none
   for index in 0..cords.size {
     for to in free {
       this = score(cords, index, to) else continue
+      if not is_urgent and gain(cords, index, to) < least_gain { continue }
       if best is some((lowest, _, _)) and lowest <= this { continue }
       best = (this, index, to)
     }
   }
 
-  some((_, index, to)) = best else return no_move(cords)
+  some((_, index, to)) = best else return no_move(cords, least_gain)
   mover = cords[index]
   strip = to.branch.strip
   var after = copy cords
@@ -85,7 +97,7 @@ pub fn advice(cords: [Cord], free: [Outlet]) -> Text {
     + caution(cords, index)
 }
 
-fn no_move(cords: [Cord]) -> Text {
+fn no_move(cords: [Cord], least_gain: Int) -> Text {
   var names = List<Text>()
   for each in cords {
     branch = each.outlet.branch
@@ -93,6 +105,10 @@ fn no_move(cords: [Cord]) -> Text {
   }
 
   if names.is_empty() {
+    if least_gain != 0 {
+      return "no move: none gains {amps_text(least_gain)} A within the rules"
+    }
+
     return "no move: none lowers a strip's highest phase within the rules"
   }
 

@@ -1,5 +1,5 @@
 // Decides whether a move may be suggested.
-import ./phases { Phase, PhaseCurrents }
+import ./phases { Amps, Phase, PhaseCurrents }
 import ./wiring { Branch, Cord, Outlet, Wiring, branch_load, cords_on, phase_load }
 
 // `cord` is a position in the wiring's cords.
@@ -30,6 +30,25 @@ pub spec fn keeps_rules(cords: [Cord], move: Move) -> Bool {
     and every branch: Branch { branch_load(after, branch) <= branch.rating.units }
 }
 
+// How many milliamps the move takes off the higher of the two phases that it touches.
+spec fn gain(cords: [Cord], move: Move) -> Int {
+  if move.cord >= cords.size { return 0 }
+  strip = move.to.branch.strip
+  from = cords[move.cord].outlet.branch.phase
+  to = move.to.branch.phase
+  after = moved(cords, move)
+
+  max(phase_load(cords, strip, from), phase_load(cords, strip, to))
+    - max(phase_load(after, strip, from), phase_load(after, strip, to))
+}
+
+// The rules allow it, and either it gains enough or some branch is over its rating.
+pub spec fn is_worth_making(cords: [Cord], move: Move, least_gain: Amps) -> Bool {
+  keeps_rules(cords, move)
+    and (gain(cords, move) >= least_gain.units
+      or any branch: Branch { branch_load(cords, branch) > branch.rating.units })
+}
+
 // Judges moves in one wiring, each in a few lookups.
 pub type Judge { pub readonly hall: Wiring, pub readonly overloaded: List<Branch> }
   claim every branch: Branch {
@@ -52,6 +71,25 @@ pub fn Judge.allows(self, move: Move) -> Bool {
     and @lowers_peak(move)
     and not @hall.has_cord_on(cord.server, move.to.branch.phase)
     and @keeps_ratings(move)
+}
+
+pub fn Judge.recommends(self, move: Move, least_gain: Amps) -> Bool {
+  require move.cord < @hall.cords.size
+  claim result == is_worth_making(@hall.cords, move, least_gain)
+
+  @allows(move) and (least_gain == 0 or not @overloaded.is_empty() or @gains(move, least_gain))
+}
+
+fn Judge.gains(self, move: Move, least_gain: Amps) -> Bool {
+  require move.cord < @hall.cords.size
+  require move.to.branch.strip == @hall.cords[move.cord].outlet.branch.strip
+  claim result == (gain(@hall.cords, move) >= least_gain.units)
+
+  from = @hall.cords[move.cord].outlet.branch.phase
+  to = move.to.branch.phase
+  now = @hall.currents(move.to.branch.strip)
+  after = currents_after(@hall, move)
+  max(now.on(from), now.on(to)) - max(after.on(from), after.on(to)) >= F64(least_gain.units)
 }
 
 fn Judge.lowers_peak(self, move: Move) -> Bool {
@@ -167,7 +205,19 @@ pub proof fn no_strip_is_worse_off(cords: [Cord], move: Move, strip: Text) {
   claim peak(moved(cords, move), strip) <= peak(cords, strip)
 }
 
-pub proof fn only_the_branch_matters(cords: [Cord], cord: Size, one: Outlet, other: Outlet) {
+pub proof fn a_least_gain_of_zero_changes_nothing(cords: [Cord], move: Move) {
+  claim is_worth_making(cords, move, 0) == keeps_rules(cords, move)
+}
+
+pub proof fn only_the_branch_matters(
+  cords: [Cord],
+  cord: Size,
+  one: Outlet,
+  other: Outlet,
+  least_gain: Amps,
+) {
   require one.branch == other.branch
   claim keeps_rules(cords, Move { cord, to: one }) == keeps_rules(cords, Move { cord, to: other })
+  claim is_worth_making(cords, Move { cord, to: one }, least_gain)
+    == is_worth_making(cords, Move { cord, to: other }, least_gain)
 }

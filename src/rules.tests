@@ -39,6 +39,26 @@ test "a move has to relieve every overloaded branch" {
   expect not may_move([cord("web", "A1x", 3), cord("db", "A1y", 3), cord("app", "B1x", 11)], "A2x")
 }
 
+// Whether it's worth moving the first cord to A3x.
+fn is_worth(cords: [Cord], least_gain: Amps) -> Bool {
+  Judge.new(wired(cords)).recommends(Move { cord: 0, to: outlet("A3x") }, least_gain)
+}
+
+test "the gain is that of the higher of the two phases, to the milliamp" {
+  cords: List<Cord> = each(
+    [cord("web", "A1x", 0.3), cord("db", "A1y", 4)],
+    [cord("web", "A1x", 4), cord("db", "A1y", 0.4), cord("app", "A3y", 0.1)],
+    [cord("web", "A1x", 0.3), cord("db", "A1y", 4), cord("app", "A2x", 4.299)],
+  )
+  expect is_worth(cords, 0.3)
+  expect not is_worth(cords, 0.301)
+}
+
+test "any gain will do while a branch is over its rating" {
+  expect is_worth([cord("web", "A1x", 0.001), cord("db", "A1y", 10)], 1000)
+  expect not is_worth([cord("web", "A1x", 0.001), cord("db", "A1y", 9.999)], 1000)
+}
+
 test "the currents after a move" {
   hall = wired([cord("web", "A1x", 3), cord("db", "A1y", 4), cord("app", "A3x", 1)])
   expect currents_after(hall, Move { cord: 0, to: outlet("A3y") })

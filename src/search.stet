@@ -1,44 +1,51 @@
-// Picks the best of the moves that the rules allow.
+// Picks the best of the moves that the rules allow, and that are worth making.
+import ./phases { Amps }
 import ./risks { Supplies }
 import ./rules { Judge, Move }
 import ./wiring { Branch, Cord, Outlet }
 
-// The rules let this cord go to none of these outlets.
-pub spec fn has_no_move(cords: [Cord], cord: Size, free: [Outlet]) -> Bool {
-  every to in free { not rules.keeps_rules(cords, Move { cord, to }) }
+// It's worth moving this cord to none of these outlets.
+pub spec fn has_no_move(cords: [Cord], cord: Size, free: [Outlet], least_gain: Amps) -> Bool {
+  every to in free {
+    not rules.is_worth_making(cords, Move { cord, to }, least_gain)
+  }
 }
 
-pub fn best_move(judge: Judge, supplies: Supplies, free: [Outlet]) -> Move? {
+pub fn best_move(judge: Judge, supplies: Supplies, free: [Outlet], least_gain: Amps) -> Move? {
   claim if result is some(move) {
-    rules.keeps_rules(judge.hall.cords, move) and free.has(move.to)
+    rules.is_worth_making(judge.hall.cords, move, least_gain) and free.has(move.to)
   }
 
   claim if result is none {
-    every cord in 0..judge.hall.cords.size { has_no_move(judge.hall.cords, cord, free) }
+    every cord in 0..judge.hall.cords.size { has_no_move(judge.hall.cords, cord, free, least_gain) }
   }
 
   targets = targets_by_strip(free)
   var best: Move? = none, best_rank = (false, 0.0, 0.0, 0.0)
   for index, cord in judge.hall.cords {
     invariant if best is none {
-      every done in 0..index { has_no_move(judge.hall.cords, done, free) }
+      every done in 0..index { has_no_move(judge.hall.cords, done, free, least_gain) }
     }
 
     outlets = targets.get(cord.outlet.branch.strip) else continue
     for tried, at in outlets {
       invariant if best is none {
-        every done in 0..index { has_no_move(judge.hall.cords, done, free) }
+        every done in 0..index { has_no_move(judge.hall.cords, done, free, least_gain) }
       }
 
       invariant if best is none {
         every done in outlets[..tried] {
           done < free.size
-            and not rules.keeps_rules(judge.hall.cords, Move { cord: index, to: free[done] })
+            and not rules.is_worth_making(
+              judge.hall.cords,
+              Move { cord: index, to: free[done] },
+              least_gain,
+            )
         }
       }
 
       move = Move { cord: index, to: free[at] }
-      if not judge.allows(move) { continue }
+      if not judge.recommends(move, least_gain) { continue }
       move_rank = rank(judge, supplies, move)
       if best is none or move_rank < best_rank {
         best = move
@@ -48,11 +55,11 @@ pub fn best_move(judge: Judge, supplies: Supplies, free: [Outlet]) -> Move? {
 
     prove every to in free {
       if best is none {
-        not rules.keeps_rules(judge.hall.cords, Move { cord: index, to })
+        not rules.is_worth_making(judge.hall.cords, Move { cord: index, to }, least_gain)
       }
     } by {
       if outlets.first_where(at => at < free.size and free[at].branch == to.branch) is some(at) {
-        rules.only_the_branch_matters(judge.hall.cords, index, free[at], to)
+        rules.only_the_branch_matters(judge.hall.cords, index, free[at], to, least_gain)
       }
     }
   }

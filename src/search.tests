@@ -6,7 +6,7 @@ import ./wiring { Cord }
 
 fn search(cords: [Cord], free: [Outlet]) -> Move? {
   hall = wired(cords)
-  best_move(Judge.new(hall), Supplies.of(hall), free)
+  best_move(Judge.new(hall), Supplies.of(hall), free, 0)
 }
 
 // The best move, as the names of its two outlets.
