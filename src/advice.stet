@@ -118,8 +118,29 @@ pub fn advise(layout: Layout, reading: Reading, least_gain: Amps) -> Advice {
     }
   }
 
+  found = survey(layout, reading) catch mismatch { return mismatch }
+  proof backups_are_in_the_reading(layout, reading)
+  suggest(found, least_gain)
+}
+
+// A reading, laid over the map. The cords and the free outlets are in the map's order.
+pub data Survey { judge: Judge, supplies: Supplies, free: List<Outlet> }
+
+pub spec fn Survey.is_of(self, layout: Layout, reading: Reading) -> Bool {
+  @judge.hall.cords == cords_of(layout, reading)
+    and every outlet: Outlet { @free.has(outlet) == is_free(layout, reading, outlet) }
+}
+
+// If the two don't match, it fails with the advice that says so.
+pub fn survey(layout: Layout, reading: Reading) -> Survey {
+  claim if matches(layout, reading) {
+    succeeds and result.is_of(layout, reading)
+  } else {
+    fails Advice.unknown_outlet(_) or fails Advice.missing_outlet(_)
+  }
+
   for name, _ in reading {
-    if not layout.has(name) { return :unknown_outlet(name) }
+    if not layout.has(name) { fail Advice.unknown_outlet(name) }
   }
 
   var hall = Wiring.new(), free = List<Outlet>()
@@ -136,13 +157,13 @@ pub fn advise(layout: Layout, reading: Reading, least_gain: Amps) -> Advice {
       some(:powers(server, current)) => hall.plug(Cord { server, outlet, current })
       some(:free) => free.push(outlet)
       // It may hold a server's other cord, or a load that its branch has to carry.
-      none => return :missing_outlet(name)
+      none => fail Advice.missing_outlet(name)
     }
   }
 
   prove hall.cords == cords_of(layout, reading)
-  proof backups_are_in_the_reading(layout, reading)
-  suggest(Judge.new(hall), free, least_gain)
+  supplies = Supplies.of(hall)
+  Survey { judge: Judge.new(hall), supplies, free }
 }
 
 // A server draws more than one of its cords does just when another of its outlets shows a current.
@@ -182,36 +203,44 @@ proof fn no_outlet_has_two_cords(outlets: [MapEntry<Text, Branch>], reading: Rea
     <= outlets.count(entry => entry.key == name)
 }
 
-fn suggest(judge: Judge, free: [Outlet], least_gain: Amps) -> Advice {
+pub fn suggest(found: Survey, least_gain: Amps) -> Advice {
+  spec cords = found.judge.hall.cords
   claim result is :move(_) | :no_move(_, _)
   claim if result is :move(suggestion) {
-    suggestion.is_right_for(judge.hall.cords) and free.has(suggestion.to)
+    suggestion.is_right_for(cords) and found.free.has(suggestion.to)
   }
 
   claim if result is :move(suggestion) {
-    suggestion.warns_of_power() == not risks.has_backup(judge.hall.cords, suggestion.cord)
+    suggestion.warns_of_power() == not risks.has_backup(cords, suggestion.cord)
   }
 
-  claim if result is :move(suggestion) { suggestion.is_worth_making(judge.hall.cords, least_gain) }
-  claim if result is :no_move(overloaded, _) { overloaded == judge.overloaded }
+  claim if result is :move(suggestion) { suggestion.is_worth_making(cords, least_gain) }
+  claim if result is :no_move(overloaded, _) { overloaded == found.judge.overloaded }
   claim if result is :no_move(_, _) {
-    every cord in 0..judge.hall.cords.size {
-      search.has_no_move(judge.hall.cords, cord, free, least_gain)
-    }
+    every cord in 0..cords.size { search.has_no_move(cords, cord, found.free, least_gain) }
   }
 
-  supplies = Supplies.of(judge.hall)
-  move = search.best_move(judge, supplies, free, least_gain)
-    else return :no_move(judge.overloaded, least_gain)
+  match search.best_move(found.judge, found.supplies, found.free, least_gain) {
+    some(move) => :move(Suggestion.of(found, move))
+    none => :no_move(found.judge.overloaded, least_gain)
+  }
+}
 
-  cord = judge.hall.cords[move.cord]
-  :move(Suggestion {
+pub fn Suggestion.of(found: Survey, move: Move) -> Suggestion {
+  spec cords = found.judge.hall.cords
+  proved require rules.keeps_rules(cords, move)
+  claim result.cord == cords[move.cord] and result.to == move.to and result.is_right_for(cords)
+  claim result.warns_of_power() == not risks.has_backup(cords, result.cord)
+
+  hall = found.judge.hall
+  cord = hall.cords[move.cord]
+  Suggestion {
     cord,
     to: move.to,
-    now: judge.hall.currents(move.to.branch.strip),
-    after: rules.currents_after(judge.hall, move),
-    risks: supplies.risks_of_unplugging(judge.hall, cord),
-  })
+    now: hall.currents(move.to.branch.strip),
+    after: rules.currents_after(hall, move),
+    risks: found.supplies.risks_of_unplugging(hall, cord),
+  }
 }
 
 pub fn Advice.describe(self) -> Text {
