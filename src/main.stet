@@ -1,4 +1,4 @@
-// advisor [--least-gain AMPS] FOLDER < FEED
+// advisor [--follow] [--least-gain AMPS] FOLDER < FEED
 //
 // Prints a line of advice for each reading in the feed, until the feed ends.
 import cli
@@ -6,7 +6,7 @@ import grants
 import io
 import printf
 import tasks
-import ./advice { Advice }
+import ./follow { Memory, Reply }
 import ./outlet_map { OutletMap }
 import ./phases { Amps }
 import ./readings
@@ -15,60 +15,72 @@ import ./readings
 data Options {
   // The library's sandbox needs a folder, to see a map that has been replaced.
   folder: cli.File,      // the folder that has outlets.map
+  follow: Bool,          // see each move through before suggesting another
   least_gain: Amps = 0,  // skip moves that gain less, unless a branch is over its rating
 }
 
 Options is cli.Cli { folder as "FOLDER", least_gain as "--least-gain AMPS" }
 
 // The library is asked for every reading, so that no advice comes from a map that has been lost.
-fn respond(map: OutletMap, outcome: readings.Outcome, least_gain: Amps) -> Advice {
+fn respond(map: OutletMap, outcome: readings.Outcome, least_gain: Amps, memory: Memory?) -> Reply {
   proved require if outcome is :complete(reading) { readings.has_one_spelling(reading) }
   claim outlet_map.layout.calls.size == 1
-  claim if result is not :map_unavailable(_) { outlet_map.layout returned _ }
+  claim if result is not :plain(:map_unavailable(_)) { outlet_map.layout returned _ }
   claim if outcome is :complete(reading) {
     every outlet_map.layout(_) returned layout {
-      identical(result, advice.advise(layout, reading, least_gain))
+      identical(result, follow.reply(layout, reading, least_gain, memory))
     }
   }
 
-  claim if outcome is :spoiled(_, _) { result is :bad_line(_, _) | :map_unavailable(_) }
+  claim if outcome is :spoiled(_, _) { result is :plain(:bad_line(_, _) | :map_unavailable(_)) }
 
-  layout = outlet_map.layout(map) catch e { return :map_unavailable(e.reason) }
+  layout = outlet_map.layout(map) catch e { return :plain(:map_unavailable(e.reason)) }
   match outcome {
-    :complete(reading) => advice.advise(layout, reading, least_gain)
-    :spoiled(line, mistake) => :bad_line(line, mistake)
+    :complete(reading) => follow.reply(layout, reading, least_gain, memory)
+    :spoiled(line, mistake) => :plain(:bad_line(line, mistake))
   }
 }
 
-fn advice_line(count: Int, given: Advice) -> Text {
+fn advice_line(count: Int, given: Reply) -> Text {
   "reading {count}: {printf.replace_control_chars(given.describe())}\n"
 }
 
 // Apart from --help, nothing else is printed, so all advice comes from `respond`.
 claim never uses Stdout except [answer, cli.read, cli.report]
 
-fn answer(map: OutletMap, options: Options, count: Int, outcome: readings.Outcome) {
+fn answer(
+  map: OutletMap,
+  options: Options,
+  edit memory: Memory?,
+  count: Int,
+  outcome: readings.Outcome,
+) {
   proved require if outcome is :complete(reading) { readings.has_one_spelling(reading) }
   claim before io.write_stdout(line) {
-    last respond(_, asked, least_gain) returned given
+    last respond(_, asked, least_gain, recalled) returned given
       and identical(asked, outcome)
       and least_gain == options.least_gain
+      and identical(recalled, old memory)
       and line == advice_line(count, given).bytes
   }
 
   claim never uses Stdout except [io.write_stdout]
   claim if succeeds { io.write_stdout.calls.size == 1 }
 
-  io.write_stdout(advice_line(count, respond(map, outcome, options.least_gain)))
+  reply = respond(map, outcome, options.least_gain, memory)
+  io.write_stdout(advice_line(count, reply))
+  if options.follow and outcome is :complete(reading) {
+    follow.remember(edit memory, reply, reading)
+  }
 }
 
 // Returns the exit code.
 fn answer_feed(map: OutletMap, options: Options) -> u8 {
-  var parser = readings.Parser.new(), count = 0
+  var parser = readings.Parser.new(), memory: Memory? = none, count = 0
   io.each_stdin_line(line => {
     outcome = parser.add(line) else return
     count += 1
-    answer(map, options, count, outcome)
+    answer(map, options, edit memory, count, outcome)
   }) catch e {
     return io.report(1, "advisor: {e}")
   }

@@ -10,7 +10,7 @@ const none_lowers = "no move: none lowers a strip's highest phase within the rul
 
 const folders = [
   "hall", "bad_phase", "joined", "strip_capitals", "branch_capitals", "two_strips", "small_breaker",
-  "third_cord", "three_on_l1",
+  "third_cord", "three_on_l1", "plain",
 ]
 
 // The library reads the real testdata/, but main looks for the folder on the simulated disk.
@@ -278,5 +278,87 @@ test "a least gain keeps the zeros of a whole number" with scenarios {
       "A1 3 web, A2 4 db, A3 1 web, A4 1 db, A5 0, A6 0",
       "no move: none gains 100 A within the rules",
     ),
+  ])
+}
+
+test "a move is repeated until it's forbidden, or another has no caution" with scenarios {
+  expect_answers("--follow testdata/plain", [
+    (
+      "A1 3 web, A2 4 db, A3 1 web, A4 1 db, A5 0, A6 0",
+      "move web from A1 (branch B1, L1) to A5 (branch B3, L3): "
+        + "strip A goes from 7/2/0 A to 4/2/3 A",
+    ),
+    (
+      "A1 3 web, A2 4 db, A3 0 web, A4 1 db, A5 0, A6 0",
+      "withdrawn: web from A1 to A5; move db from A2 (branch B1, L1) to A5 (branch B3, L3): "
+        + "strip A goes from 7/1/0 A to 3/1/4 A",
+    ),
+    (
+      "A1 3 web, A2 4 db, A3 0 web, A4 0 db, A5 0, A6 0",
+      "move db from A2 (branch B1, L1) to A5 (branch B3, L3): "
+        + "strip A goes from 7/0/0 A to 3/0/4 A. "
+        + "CAUTION: no other cord of it draws current, so it may lose power",
+    ),
+    (
+      "A1 3 web, A2 4 db, A3 1 web, A4 1 db, A5 0.5 log, A6 0",
+      "withdrawn: db from A2 to A5; move web from A1 (branch B1, L1) to A6 (branch B3, L3): "
+        + "strip A goes from 7/2/0.5 A to 4/2/3.5 A",
+    ),
+    (
+      "A1 3 web, A2 0 db, A3 1 web, A4 1 db, A5 0.5 log, A6 0",
+      "withdrawn: web from A1 to A6; "
+        + "no move: none lowers a strip's highest phase within the rules",
+    ),
+  ])
+}
+
+test "a move is repeated however little it gains" with scenarios {
+  expect_answers("--follow --least-gain 1 testdata/plain", [
+    (
+      "A1 0.9 web, A2 4 db, A3 1 web, A4 1 db, A5 0, A6 0",
+      "no move: none gains 1 A within the rules",
+    ),
+    (
+      "A1 1 web, A2 4 db, A3 1 web, A4 1 db, A5 0, A6 0",
+      "move web from A1 (branch B1, L1) to A5 (branch B3, L3): "
+        + "strip A goes from 5/2/0 A to 4/2/1 A",
+    ),
+    (
+      "A1 0.1 web, A2 4 db, A3 1 web, A4 1 db, A5 0, A6 0",
+      "move web from A1 (branch B1, L1) to A5 (branch B3, L3): "
+        + "strip A goes from 4.1/2/0 A to 4/2/0.1 A",
+    ),
+    (
+      "A1 0 web, A2 4 db, A3 1 web, A4 1 db, A5 0, A6 0",
+      "withdrawn: web from A1 to A5; no move: none gains 1 A within the rules",
+    ),
+  ])
+}
+
+test "without --follow, a better move replaces the last" with scenarios {
+  expect_answers("testdata/plain", [
+    ("A1 3 web, A2 4 db, A3 1 web, A4 1 db, A5 0, A6 0", suggested),
+    (
+      "A1 4.2 web, A2 4 db, A3 1 web, A4 1 db, A5 0, A6 0.5 log",
+      "move db from A2 (branch B1, L1) to A5 (branch B3, L3): "
+        + "strip A goes from 8.2/2/0.5 A to 4.2/2/4.5 A",
+    ),
+  ])
+}
+
+test "a reading with no advice forgets nothing, and a repeat has the new spelling" with scenarios {
+  expect_answers("--follow testdata/plain", [
+    ("A1 3 web, A2 4 db, A3 1 web, A4 1 db, A5 0, A6 0", suggested),
+    ("A1 3", "no advice: line 8 of the feed: the outlet draws current, but names no server"),
+    ("A9 0", "no advice: outlet A9 isn't in the map"),
+    (
+      "A1 1 Web, A2 4 db, A3 1 Web, A4 1 db, A5 0, A6 0",
+      "{move_web.replace("web", "Web")} 5/2/0 A to 4/2/1 A",
+    ),
+    (
+      "A1 3 WEB, A2 0, A3 1 WEB, A4 1 db, A5 0, A6 0",
+      "withdrawn: Web from A1 to A5; {none_lowers}",
+    ),
+    ("A1 3 WEB, A2 0, A3 1 WEB, A4 1 db, A5 0, A6 0", none_lowers),
   ])
 }
