@@ -249,15 +249,16 @@ pub fn Advice.describe(self) -> Text {
     :no_move([], least_gain) if least_gain > 0 =>
       "no move: none gains {least_gain.text().without_trailing_zeros()} A within the rules"
     :no_move([], _) => "no move: none lowers a strip's highest phase within the rules"
-    :no_move(overloaded, _) => {
-      names = overloaded.map(branch => branch.describe()).join(", ")
-      "no move: OVER THE BREAKER RATING: {names}"
-    }
+    :no_move(overloaded, _) => "no move: {overload_warning(overloaded)}"
     :map_unavailable(reason) => "no advice: the outlet map is unavailable: {reason}"
     :bad_line(number, mistake) => "no advice: line {number} of the feed: {mistake.message}"
     :unknown_outlet(name) => "no advice: outlet {name} isn't in the map"
     :missing_outlet(name) => "no advice: outlet {name} isn't in the reading"
   }
+}
+
+pub fn overload_warning(overloaded: [Branch]) -> Text {
+  "OVER THE BREAKER RATING: {overloaded.map(branch => branch.describe()).join(", ")}"
 }
 
 fn Suggestion.describe(self) -> Text {

@@ -2,18 +2,41 @@
 import ./advice { Advice, Suggestion, Survey }
 import ./outlet_map { Layout }
 import ./phases { Amps }
-import ./readings { Reading }
+import ./readings { Reading, Usage }
 import ./rules { Move }
+import ./wiring { Branch, Outlet }
 
 // The move that was last suggested, and the latest reading that gave it.
 pub data Memory { move: Suggestion, reading: Reading }
 
 // The Suggestion in a case is the remembered one.
-pub type Reply = plain(Advice) | withdrawn(Suggestion, fresh: Advice)
+pub type Reply =
+  | plain(Advice)
+  | withdrawn(Suggestion, fresh: Advice)
+  | done(Suggestion, plugged: Outlet, fresh: Advice)
+  | stop(Suggestion, plugged: Outlet, overloaded: List<Branch>)
 
 // Two readings may spell a server with different capitals.
+fn is_server(usage: Usage, server: Text) -> Bool {
+  usage is :powers(name, _) and name.lower_ascii() == server.lower_ascii()
+}
+
 fn has_server(reading: Reading, outlet: Text, server: Text) -> Bool {
-  reading.get(outlet) is some(:powers(name, _)) and name.lower_ascii() == server.lower_ascii()
+  reading.get(outlet) is some(usage) and is_server(usage, server)
+}
+
+fn cord_count(reading: Reading, server: Text) -> Int {
+  reading.count((_, usage) => is_server(usage, server))
+}
+
+// The outlets that have this server, in the map's order.
+fn outlets_of(layout: Layout, reading: Reading, server: Text) -> List<Outlet> {
+  var outlets = List<Outlet>()
+  for name, branch in layout {
+    if has_server(reading, name, server) { outlets.push(Outlet { name, branch }) }
+  }
+
+  outlets
 }
 
 pub fn reply(layout: Layout, reading: Reading, least_gain: Amps, memory: Memory?) -> Reply {
@@ -26,7 +49,23 @@ pub fn reply(layout: Layout, reading: Reading, least_gain: Amps, memory: Memory?
     return repeat_or_withdraw(found, least_gain, last.move)
   }
 
-  :plain(advice.suggest(found, least_gain))
+  outlets = outlets_of(layout, reading, cord.server)
+  plugged = new_outlet(reading, outlets, last) else return :plain(advice.suggest(found, least_gain))
+  if outlets.any(other => other != plugged and other.branch.phase == plugged.branch.phase) {
+    :stop(last.move, plugged, found.judge.overloaded)
+  } else {
+    :done(last.move, plugged, advice.suggest(found, least_gain))
+  }
+}
+
+// Which of its server's outlets a cord has gone to, once it has left its old one. None if it's out.
+fn new_outlet(reading: Reading, outlets: [Outlet], last: Memory) -> Outlet? {
+  server = last.move.cord.server
+  if outlets.first_where(outlet => outlet.name == last.move.to.name) is some(asked) { return asked }
+  if cord_count(reading, server) < cord_count(last.reading, server) { return none }
+
+  outlets.first_where(outlet => not has_server(last.reading, outlet.name, server))
+    else panic("the server has left one outlet and has no fewer cords, so it has a new one")
 }
 
 fn repeat_or_withdraw(found: Survey, least_gain: Amps, last: Suggestion) -> Reply {
@@ -53,7 +92,8 @@ fn judge_again(found: Survey, last: Suggestion) -> Suggestion? {
 // The advice that's printed as part of this reply.
 pub fn Reply.advice(self) -> Advice? {
   match self {
-    :plain(given) | :withdrawn(_, given) => given
+    :plain(given) | :withdrawn(_, given) | :done(_, _, given) => given
+    :stop(_, _, _) => none
   }
 }
 
@@ -72,5 +112,16 @@ pub fn Reply.describe(self) -> Text {
     :withdrawn(last, fresh) =>
       "withdrawn: {last.cord.server} from {last.cord.outlet.name} to {last.to.name}; "
         + fresh.describe()
+    :done(last, plugged, fresh) => {
+      instead = if plugged.name == last.to.name { "" } else { ", not {last.to.name}" }
+      "done: {last.cord.server} is in {plugged.name}{instead}; {fresh.describe()}"
+    }
+    :stop(last, plugged, overloaded) =>
+      "stop: {last.cord.server} in {plugged.name} shares {plugged.branch.phase.label} "
+        + "with another of its cords{any_warning(overloaded)}"
   }
+}
+
+fn any_warning(overloaded: [Branch]) -> Text {
+  if overloaded.is_empty() { "" } else { "; {advice.overload_warning(overloaded)}" }
 }

@@ -362,3 +362,31 @@ test "a reading with no advice forgets nothing, and a repeat has the new spellin
     ("A1 3 WEB, A2 0, A3 1 WEB, A4 1 db, A5 0, A6 0", none_lowers),
   ])
 }
+
+test "a cord on the wrong phase is stopped until it's moved again" with scenarios {
+  stop = "with another of its cords"
+  expect_answers("--follow testdata/plain", [
+    ("A1 3 web, A2 4 db, A3 1 web, A4 1 db, A5 0, A6 0", suggested),
+    ("A1 0, A2 4 db, A3 1 WEB, A4 3 WEB, A5 0, A6 0", "stop: web in A4 shares L2 {stop}"),
+    (
+      "A1 0, A2 17 db, A3 0, A4 17 db, A5 3 web, A6 1 web",
+      "stop: web in A5 shares L3 {stop}; "
+        + "OVER THE BREAKER RATING: branch B1 of strip A, branch B2 of strip A",
+    ),
+    ("A1 0, A2 4 db, A3 1 web, A4 1 db, A5 3 web, A6 0", "done: web is in A5; {none_lowers}"),
+    ("A1 0, A2 4 db, A3 1 web, A4 1 db, A5 3 web, A6 0", none_lowers),
+  ])
+}
+
+test "the new outlet is the one that was asked for, or else the map's first" with scenarios {
+  (reading, outlet) = each(
+    ("A1 0, A2 1 web, A3 1 web, A4 0, A5 1 web, A6 0", "A5"),
+    ("A1 0, A2 0, A3 0, A4 0, A5 1 web, A6 0", "A5"),
+    ("A6 1 web, A5 0, A4 0, A3 1 web, A2 1 web, A1 0", "A2, not A5"),
+    ("A1 1 db, A2 0, A3 1 web, A4 0, A5 0, A6 1 web", "A6, not A5"),
+  )
+  expect_answers("--follow testdata/plain", [
+    ("A1 3 web, A2 4 db, A3 1 web, A4 1 db, A5 0, A6 0", suggested),
+    (reading, "done: web is in {outlet}; {none_lowers}"),
+  ])
+}
