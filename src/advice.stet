@@ -275,7 +275,7 @@ fn caution(risk: Risk) -> Text {
   }
 }
 
-fn place(outlet: Outlet) -> Text {
+pub fn place(outlet: Outlet) -> Text {
   "{outlet.name} (branch {outlet.branch.name}, {outlet.branch.phase.label})"
 }
 

@@ -15,6 +15,7 @@ pub type Reply =
   | withdrawn(Suggestion, fresh: Advice)
   | done(Suggestion, plugged: Outlet, fresh: Advice)
   | stop(Suggestion, plugged: Outlet, overloaded: List<Branch>)
+  | waiting(Suggestion, safe: Outlet?, overloaded: List<Branch>)
 
 // Two readings may spell a server with different capitals.
 fn is_server(usage: Usage, server: Text) -> Bool {
@@ -50,7 +51,12 @@ pub fn reply(layout: Layout, reading: Reading, least_gain: Amps, memory: Memory?
   }
 
   outlets = outlets_of(layout, reading, cord.server)
-  plugged = new_outlet(reading, outlets, last) else return :plain(advice.suggest(found, least_gain))
+  plugged = new_outlet(reading, outlets, last) else {
+    safe = safe_outlet(found, outlets, last.move.to, cord.current)
+      else safe_outlet(found, outlets, cord.outlet, cord.current)
+    return :waiting(last.move, safe, found.judge.overloaded)
+  }
+
   if outlets.any(other => other != plugged and other.branch.phase == plugged.branch.phase) {
     :stop(last.move, plugged, found.judge.overloaded)
   } else {
@@ -66,6 +72,17 @@ fn new_outlet(reading: Reading, outlets: [Outlet], last: Memory) -> Outlet? {
 
   outlets.first_where(outlet => not has_server(last.reading, outlet.name, server))
     else panic("the server has left one outlet and has no fewer cords, so it has a new one")
+}
+
+// The outlet as the map now has it, if it's safe for a cord whose server is still in `others`.
+fn safe_outlet(found: Survey, others: [Outlet], was: Outlet, current: Amps) -> Outlet? {
+  outlet = try found.free.first_where(free => free.name == was.name)
+  branch = outlet.branch
+  is_safe = branch.strip == was.branch.strip
+    and branch.phase == was.branch.phase
+    and others.all(other => other.branch.phase != branch.phase)
+    and found.judge.hall.load(branch) + current.units <= branch.rating.units
+  if is_safe { outlet } else { none }
 }
 
 fn repeat_or_withdraw(found: Survey, least_gain: Amps, last: Suggestion) -> Reply {
@@ -93,7 +110,7 @@ fn judge_again(found: Survey, last: Suggestion) -> Suggestion? {
 pub fn Reply.advice(self) -> Advice? {
   match self {
     :plain(given) | :withdrawn(_, given) | :done(_, _, given) => given
-    :stop(_, _, _) => none
+    :stop(_, _, _) | :waiting(_, _, _) => none
   }
 }
 
@@ -119,6 +136,17 @@ pub fn Reply.describe(self) -> Text {
     :stop(last, plugged, overloaded) =>
       "stop: {last.cord.server} in {plugged.name} shares {plugged.branch.phase.label} "
         + "with another of its cords{any_warning(overloaded)}"
+    :waiting(last, safe, overloaded) =>
+      "waiting: {last.cord.server} is out of {last.cord.outlet.name}: "
+        + "{where_to_plug(last, safe)}{any_warning(overloaded)}"
+  }
+}
+
+fn where_to_plug(last: Suggestion, safe: Outlet?) -> Text {
+  match safe {
+    some(outlet) if outlet.name == last.to.name => "plug it into {advice.place(outlet)}"
+    some(outlet) => "plug it back into {advice.place(outlet)}"
+    none => "neither {last.to.name} nor {last.cord.outlet.name} is safe"
   }
 }
 

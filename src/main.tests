@@ -10,7 +10,7 @@ const none_lowers = "no move: none lowers a strip's highest phase within the rul
 
 const folders = [
   "hall", "bad_phase", "joined", "strip_capitals", "branch_capitals", "two_strips", "small_breaker",
-  "third_cord", "three_on_l1", "plain",
+  "third_cord", "three_on_l1", "plain", "three_on_l2", "tight", "single_cords",
 ]
 
 // The library reads the real testdata/, but main looks for the folder on the simulated disk.
@@ -388,5 +388,118 @@ test "the new outlet is the one that was asked for, or else the map's first" wit
   expect_answers("--follow testdata/plain", [
     ("A1 3 web, A2 4 db, A3 1 web, A4 1 db, A5 0, A6 0", suggested),
     (reading, "done: web is in {outlet}; {none_lowers}"),
+  ])
+}
+
+test "a move is seen through, whatever the capitals and the bad readings" with scenarios {
+  expect_answers("--follow testdata/plain", [
+    (
+      "A1 3 web, A2 4 db, A3 1 web, A4 1 db, A5 0, A6 0.5 log",
+      "move web from A1 (branch B1, L1) to A5 (branch B3, L3): "
+        + "strip A goes from 7/2/0.5 A to 4/2/3.5 A",
+    ),
+    (
+      "A1 4.2 web, A2 4 db, A3 1 web, A4 1 db, A5 0, A6 0.5 log",
+      "move web from A1 (branch B1, L1) to A5 (branch B3, L3): "
+        + "strip A goes from 8.2/2/0.5 A to 4/2/4.7 A",
+    ),
+    (
+      "A1 0, A2 4 db, A3 4 web, A4 1 db, A5 0, A6 0.5 log",
+      "waiting: web is out of A1: plug it into A5 (branch B3, L3)",
+    ),
+    ("A2 4 db, A3 4 web, A4 1 db, A5 0, A6 0.5 log", "no advice: outlet A1 isn't in the reading"),
+    (
+      "A1 0, A2 4 db, A3 4 Web, A4 1 db, A5 0, A6 0.5 log",
+      "waiting: web is out of A1: plug it into A5 (branch B3, L3)",
+    ),
+    (
+      "A1 0, A2 4 db, A3 1 WEB, A4 1 db, A5 3 WEB, A6 0.5 log",
+      "done: web is in A5; no move: none lowers a strip's highest phase within the rules",
+    ),
+    (
+      "A1 0, A2 4 db, A3 1 web, A4 1 db, A5 3 web, A6 0.5 log",
+      "no move: none lowers a strip's highest phase within the rules",
+    ),
+  ])
+}
+
+test "a cord that's stopped can be put back, and moved again" with scenarios {
+  expect_answers("--follow testdata/three_on_l2", [
+    (
+      "A1 3 web, A2 4 db, A3 1 web, A4 1 db, A7 0, A5 0, A6 0",
+      "move web from A1 (branch B1, L1) to A5 (branch B3, L3): "
+        + "strip A goes from 7/2/0 A to 4/2/3 A",
+    ),
+    (
+      "A1 0, A2 4 db, A3 1 web, A4 1 db, A7 3 web, A5 0, A6 0",
+      "stop: web in A7 shares L2 with another of its cords",
+    ),
+    (
+      "A1 0, A2 4 db, A3 4 web, A4 1 db, A7 0, A5 0, A6 0",
+      "waiting: web is out of A1: plug it into A5 (branch B3, L3)",
+    ),
+    (
+      "A1 3 web, A2 4 db, A3 1 web, A4 1 db, A7 0, A5 0, A6 0",
+      "move web from A1 (branch B1, L1) to A5 (branch B3, L3): "
+        + "strip A goes from 7/2/0 A to 4/2/3 A",
+    ),
+    (
+      "A1 0, A2 4 db, A3 1 web, A4 1 db, A7 0, A5 0, A6 3 web",
+      "done: web is in A6, not A5; "
+        + "no move: none lowers a strip's highest phase within the rules",
+    ),
+  ])
+}
+
+test "a cord that's out is only sent where its latest current fits" with scenarios {
+  expect_answers("--follow testdata/tight", [
+    (
+      "A1 3 web, A2 4 db, A3 1 web, A4 1 db, A5 0, A6 0",
+      "move web from A1 (branch B1, L1) to A5 (branch B3, L3): "
+        + "strip A goes from 7/2/0 A to 4/2/3 A",
+    ),
+    (
+      "A1 3.5 web, A2 4 db, A3 0.5 web, A4 1 db, A5 0, A6 0",
+      "move web from A1 (branch B1, L1) to A5 (branch B3, L3): "
+        + "strip A goes from 7.5/1.5/0 A to 4/1.5/3.5 A",
+    ),
+    (
+      "A1 0, A2 4 db, A3 4.5 web, A4 1 db, A5 0, A6 0.5 log",
+      "waiting: web is out of A1: plug it into A5 (branch B3, L3); "
+        + "OVER THE BREAKER RATING: branch B2 of strip A",
+    ),
+    (
+      "A1 0, A2 4.5 db, A3 4 web, A4 1 db, A5 0, A6 0.501 log",
+      "waiting: web is out of A1: plug it back into A1 (branch B1, L1)",
+    ),
+    (
+      "A1 0, A2 4.501 db, A3 4 web, A4 1 db, A5 0 log, A6 0",
+      "waiting: web is out of A1: neither A5 nor A1 is safe",
+    ),
+  ])
+}
+
+test "the move that comes with `done` is followed next" with scenarios {
+  expect_answers("--follow testdata/single_cords", [
+    (
+      "A1 2 web, A2 2 db, A3 2 log, A4 0, A5 0",
+      "move web from A1 (branch B1, L1) to A4 (branch B2, L2): "
+        + "strip A goes from 6/0/0 A to 4/2/0 A. "
+        + "CAUTION: this is its only cord, so it will lose power",
+    ),
+    (
+      "A1 0, A2 2 db, A3 2 log, A4 0, A5 0",
+      "waiting: web is out of A1: plug it into A4 (branch B2, L2)",
+    ),
+    (
+      "A1 0, A2 2 db, A3 2 log, A4 2 web, A5 0",
+      "done: web is in A4; move db from A2 (branch B1, L1) to A5 (branch B3, L3): "
+        + "strip A goes from 4/2/0 A to 2/2/2 A. "
+        + "CAUTION: this is its only cord, so it will lose power",
+    ),
+    (
+      "A1 0, A2 0, A3 2 log, A4 2 web, A5 2 db",
+      "done: db is in A5; no move: none lowers a strip's highest phase within the rules",
+    ),
   ])
 }
