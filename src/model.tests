@@ -74,8 +74,7 @@ fn gain(cords: [Cord], index: Int, to: Outlet) -> Int {
   max(was[one], was[other]) - max(now[one], now[other])
 }
 
-// The whole line of advice. The cords and the free outlets are in the map's order.
-pub fn advice(cords: [Cord], free: [Outlet], least_gain: Int) -> Text {
+fn best_move(cords: [Cord], free: [Outlet], least_gain: Int) -> (Int, Outlet)? {
   is_urgent = cords.any(each => is_overloaded(cords, each.outlet.branch))
   var best: ((Bool, Int, Int, Int), Int, Outlet)? = none
   for index in 0..cords.size {
@@ -87,7 +86,16 @@ pub fn advice(cords: [Cord], free: [Outlet], least_gain: Int) -> Text {
     }
   }
 
-  some((_, index, to)) = best else return no_move(cords, least_gain)
+  best.map(((_, index, to)) => (index, to))
+}
+
+// The whole line of advice. The cords and the free outlets are in the map's order.
+pub fn advice(cords: [Cord], free: [Outlet], least_gain: Int) -> Text {
+  some((index, to)) = best_move(cords, free, least_gain) else return no_move(cords, least_gain)
+  move_text(cords, index, to)
+}
+
+fn move_text(cords: [Cord], index: Int, to: Outlet) -> Text {
   mover = cords[index]
   strip = to.branch.strip
   var after = copy cords
@@ -97,13 +105,18 @@ pub fn advice(cords: [Cord], free: [Outlet], least_gain: Int) -> Text {
     + caution(cords, index)
 }
 
-fn no_move(cords: [Cord], least_gain: Int) -> Text {
+fn overloaded_names(cords: [Cord]) -> List<Text> {
   var names = List<Text>()
   for each in cords {
     branch = each.outlet.branch
     if is_overloaded(cords, branch) { names.push_unique(branch_text(branch)) }
   }
 
+  names
+}
+
+fn no_move(cords: [Cord], least_gain: Int) -> Text {
+  names = overloaded_names(cords)
   if names.is_empty() {
     if least_gain != 0 {
       return "no move: none gains {amps_text(least_gain)} A within the rules"
@@ -129,4 +142,71 @@ pub fn amps_text(milliamps: Int) -> Text {
   var text = "{milliamps / 1000}.{(milliamps % 1000).zero_pad(3)}"
   while text.ends_with("0") { _ = text.pop() }
   text.trim_suffix(".")
+}
+
+// A move, and all the cords of the reading that gave it.
+data Given { cords: List<Cord>, index: Int, to: Outlet }
+
+// An advisor that's run with --follow.
+pub data Follower { least_gain: Int, given: Given? = none }
+
+pub fn Follower.answer(edit self, cords: [Cord], free: [Outlet]) -> Text {
+  last = @given else return @fresh(cords, free)
+  mover = last.cords[last.index]
+  (web, from, to) = (mover.server, mover.outlet.name, last.to.name)
+  had = last.cords.filter(each => each.server == web)
+  has = cords.filter(each => each.server.upper_ascii() == web.upper_ascii())
+
+  if has.any(each => each.outlet.name == from) {
+    return @repeat(cords, free, from, to)
+      else "withdrawn: {web} from {from} to {to}; {@fresh(cords, free)}"
+  }
+
+  names = overloaded_names(cords)
+  ending = if names.is_empty() { "" } else { "; OVER THE BREAKER RATING: {names.join(", ")}" }
+  asked = has.filter(each => each.outlet.name == to)
+  if not asked.is_empty() or has.size >= had.size {
+    added = has.filter(each => had.all(before => before.outlet.name != each.outlet.name))
+    plugged = (asked + added)[0].outlet
+    if has.count(each => each.outlet.branch.phase == plugged.branch.phase) > 1 {
+      phase = "L{Int(plugged.branch.phase) + 1}"
+      return "stop: {web} in {plugged.name} shares {phase} with another of its cords{ending}"
+    }
+
+    if plugged.name == to { return "done: {web} is in {to}; {@fresh(cords, free)}" }
+    return "done: {web} is in {plugged.name}, not {to}; {@fresh(cords, free)}"
+  }
+
+  for (was, words) in [(last.to, "plug it into"), (mover.outlet, "plug it back into")] {
+    for outlet in free.filter(each => each.name == was.name) {
+      if outlet.branch.strip != was.branch.strip { continue }
+      if outlet.branch.phase != was.branch.phase { continue }
+      if has.any(each => each.outlet.branch.phase == outlet.branch.phase) { continue }
+      if is_overloaded(cords + [Cord { ..mover, outlet }], outlet.branch) { continue }
+      return "waiting: {web} is out of {from}: {words} {outlet_text(outlet)}{ending}"
+    }
+  }
+
+  "waiting: {web} is out of {from}: neither {to} nor {from} is safe{ending}"
+}
+
+fn Follower.fresh(edit self, cords: [Cord], free: [Outlet]) -> Text {
+  @given = best_move(cords, free, @least_gain).map(((index, to)) => Given { cords, index, to })
+  advice(cords, free, @least_gain)
+}
+
+// None if the move has to be withdrawn.
+fn Follower.repeat(edit self, cords: [Cord], free: [Outlet], from: Str, to: Str) -> Text? {
+  index = try cords.find_where(each => each.outlet.name == from)
+  outlet = try free.first_where(each => each.name == to)
+  if score(cords, index, outlet) is none { return none }
+
+  line = move_text(cords, index, outlet)
+  fresh = advice(cords, free, @least_gain)
+  if line.contains("CAUTION") and fresh.starts_with("move") and not fresh.contains("CAUTION") {
+    return none
+  }
+
+  @given = Given { cords, index, to: outlet }
+  line
 }

@@ -1,0 +1,147 @@
+// Random sessions, in which a technician makes and fumbles moves while the map is edited.
+import random
+import ./model
+import ./names { Name }
+import ./phases { Phase }
+import ./wiring { Cord }
+
+// `server` is a number, and each reading spells it in its own way.
+data Load { server: Int, current: Amps }
+data Socket { name: Text, branch: Int, load: Load? }
+
+// The sockets are in the map's order, and `unplugged` has the cords in the technician's hand.
+data Hall { branches: List<Branch>, sockets: List<Socket>, unplugged: List<Load> = [] }
+
+// Mostly whole amps, so that ties, idle cords and branches that are just full are common.
+fn draw_amps(edit rng: random.Rng, least: Int, choices: Int) -> Amps {
+  milliamps = 1000 * (least + rng.below(choices)) + if rng.below(6) == 0 { 1 } else { 0 }
+  Amps(phases.Thousandths.units(milliamps))
+}
+
+fn draw_load(edit rng: random.Rng) -> Load? {
+  if rng.below(3) == 0 { return none }
+  Load { server: rng.below(5), current: draw_amps(edit rng, 0, 5) }
+}
+
+fn draw_hall(edit rng: random.Rng) -> Hall {
+  var hall = Hall { branches: [], sockets: [] }
+  for number in 0..6 {
+    hall.branches.push(Branch {
+      strip: if number < 4 { "A" } else { "B" },
+      name: Name("B{number}"),
+      phase: Phase.all[number % 3],
+      rating: draw_amps(edit rng, 6, 10),
+    })
+  }
+
+  for number in 0..14 {
+    hall.sockets.push(Socket { name: "o{number}", branch: rng.below(6), load: draw_load(edit rng) })
+  }
+
+  hall
+}
+
+fn Hall.unplug(edit self, at: Int) {
+  if @sockets[at].load.take() is some(load) { @unplugged.push(load) }
+}
+
+fn Hall.plug(edit self, at: Int) {
+  if @sockets[at].load is none { @sockets[at].load = @unplugged.pop() }
+}
+
+// Makes one change, which is most often to one of the two outlets of the move.
+fn Hall.change(edit self, edit rng: random.Rng, move: Suggestion?) {
+  anywhere = rng.below(@sockets.size)
+  from = @sockets.find_where(socket => socket.name == move?.cord.outlet.name) else anywhere
+  to = @sockets.find_where(socket => socket.name == move?.to.name) else anywhere
+  at = [from, to, anywhere][rng.below(3)]
+  branch = @sockets[at].branch
+  match rng.below(20) {
+    0..=3 => @unplug(from)
+    4 => @unplug(anywhere)
+    5..=6 => @plug(to)
+    7..=10 => @plug(at)
+    11 => @sockets[at].load = draw_load(edit rng)
+    12..=13 => if edit @sockets[at].load is some(load) { load.current = draw_amps(edit rng, 0, 5) }
+    14 => @sockets[at].branch = rng.below(@branches.size)
+    15 => @branches[branch].phase = Phase.all[rng.below(3)]
+    16 => @branches[branch].rating = draw_amps(edit rng, 2, 14)
+    17 => @branches[branch].name = Name("{@branches[branch].name}x")
+    18 => @sockets[at].name.add("x")
+    else => rng.shuffle(edit @sockets)
+  }
+}
+
+// A hall, as the advisor is given it and as the model is.
+data View { layout: Layout, reading: Reading, cords: List<Cord>, free: List<Outlet> }
+
+fn Hall.view(self, edit rng: random.Rng) -> View {
+  var view = View { layout: Map(), reading: Map(), cords: [], free: [] }
+  var usages = List<(Text, Usage)>()
+  spelling = ["srv", "Srv", "SRV"][rng.below(3)]
+  for socket in @sockets {
+    outlet = Outlet { name: socket.name, branch: @branches[socket.branch] }
+    view.layout[outlet.name] = outlet.branch
+    if socket.load is some(load) {
+      server = Name("{spelling}{load.server}")
+      view.cords.push(Cord { server, outlet, current: load.current })
+      usages.push((outlet.name, :powers(server, load.current)))
+    } else {
+      view.free.push(outlet)
+      usages.push((outlet.name, :free))
+    }
+  }
+
+  rng.shuffle(edit usages)
+  view.reading = Map.of_pairs(usages)
+  view
+}
+
+// Returns the lines that were printed.
+fn expect_same_as_model(edit rng: random.Rng) -> List<Text> {
+  least_gain: Amps = if rng.below(2) == 0 { 0 } else { draw_amps(edit rng, 0, 3) }
+  var hall = draw_hall(edit rng), memory: Memory? = none, lines = List<Text>()
+  var follower = model.Follower { least_gain: least_gain.units }
+  for _ in 0..20 {
+    var view = hall.view(edit rng)
+    expected = if rng.below(10) == 0 {
+      lost = hall.sockets[rng.below(hall.sockets.size)].name
+      _ = view.reading.swap_remove(lost)
+      "no advice: outlet {lost} isn't in the reading"
+    } else {
+      follower.answer(view.cords, view.free)
+    }
+
+    given = reply(view.layout, view.reading, least_gain, memory)
+    remember(edit memory, given, view.reading)
+    expect given.describe() == expected
+    lines.push(expected)
+    for _ in 0..rng.below(4) { hall.change(edit rng, memory?.move) }
+  }
+
+  lines
+}
+
+test "a session's lines are the model's, word for word" (seed: u64) {
+  var rng = random.new(seed)
+  _ = expect_same_as_model(edit rng)
+}
+
+test "the drawn sessions reach every kind of line" {
+  var rng = random.new(1), lines = List<Text>()
+  for _ in 0..1000 { lines.append(expect_same_as_model(edit rng)) }
+  for (start, part) in [
+    ("move", "CAUTION"),
+    ("withdrawn", "; move"),
+    ("withdrawn", "none gains"),
+    ("done", "; move"),
+    ("done", ", not"),
+    ("stop", "OVER"),
+    ("waiting", "plug it into"),
+    ("waiting", "plug it back"),
+    ("waiting", "neither"),
+    ("waiting", "OVER"),
+  ] {
+    expect lines.count(line => line.starts_with(start) and line.contains(part)) >= 20
+  }
+}
