@@ -67,3 +67,26 @@ with subprocess.Popen([os.environ["PROGRAM"], "hall"], stdin=subprocess.PIPE, st
         assert len({feeds[outlet][2] for outlet, (owner, _) in cords.items() if owner == server}) == 2
         assert max(loads(lambda strip, branch, _: (strip, branch)).values()) <= RATING
 assert advisor.returncode == 0
+
+# With --follow, each move is repeated, waited for and done.
+command = [os.environ["PROGRAM"], "--follow", "--least-gain", "0.5", "hall"]
+with subprocess.Popen(command, stdin=subprocess.PIPE, stdout=subprocess.PIPE, text=True) as advisor:
+
+    def answer():
+        advisor.stdin.write(reading())
+        advisor.stdin.flush()
+        return advisor.stdout.readline().partition(": ")[2]
+
+    move = answer()
+    for _ in range(2):
+        server, source, target = re.match(r"move (\S+) from (\S+) .* to (\S+) \(", move).groups()
+        assert answer() == move
+
+        cord = cords.pop(source)
+        _, branch, phase = feeds[target]
+        assert answer() == "waiting: %s is out of %s: plug it into %s (branch %s, %s)\n" % (server, source, target, branch, phase)
+
+        cords[target] = cord
+        done, _, move = answer().partition("; ")
+        assert done == "done: %s is in %s" % (server, target)
+assert advisor.returncode == 0
