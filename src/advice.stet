@@ -167,7 +167,7 @@ pub fn survey(layout: Layout, reading: Reading) -> Survey {
 }
 
 // A server draws more than one of its cords does just when another of its outlets shows a current.
-proof fn backups_are_in_the_reading(layout: Layout, reading: Reading) {
+pub proof fn backups_are_in_the_reading(layout: Layout, reading: Reading) {
   require matches(layout, reading)
 
   spec cords = cords_of(layout, reading)

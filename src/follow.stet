@@ -1,10 +1,10 @@
 // Sees the last suggested move through, from one reading to the next.
-import ./advice { Advice, Suggestion, Survey }
+import ./advice { Advice, Suggestion, Survey, cords_of }
 import ./outlet_map { Layout }
 import ./phases { Amps }
 import ./readings { Reading, Usage }
 import ./rules { Move }
-import ./wiring { Branch, Outlet }
+import ./wiring { Branch, Cord, Outlet, Wiring, branch_load }
 
 // The move that was last suggested, and the latest reading that gave it.
 pub data Memory { move: Suggestion, reading: Reading }
@@ -16,6 +16,134 @@ pub type Reply =
   | done(Suggestion, plugged: Outlet, fresh: Advice)
   | stop(Suggestion, plugged: Outlet, overloaded: List<Branch>)
   | waiting(Suggestion, safe: Outlet?, overloaded: List<Branch>)
+
+// The reading shows this server in this outlet, whatever its capitals.
+spec fn is_in(reading: Reading, server: Text, outlet: Text) -> Bool {
+  reading.get(outlet) is some(:powers(name, _)) and name.lower_ascii() == server.lower_ascii()
+}
+
+spec fn cords_shown(reading: Reading, server: Text) -> Int {
+  reading.count((_, usage) => {
+    usage is :powers(name, _) and name.lower_ascii() == server.lower_ascii()
+  })
+}
+
+// The server is in neither of the move's outlets, and has fewer cords than it had.
+spec fn is_out(reading: Reading, last: Memory) -> Bool {
+  server = last.move.cord.server
+  not is_in(reading, server, last.move.cord.outlet.name)
+    and not is_in(reading, server, last.move.to.name)
+    and cords_shown(reading, server) < cords_shown(last.reading, server)
+}
+
+// No outlet on this one's phase, on any strip, has the server, unless it's this one.
+spec fn has_phase_to_itself(
+  layout: Layout,
+  reading: Reading,
+  server: Text,
+  outlet: Outlet,
+) -> Bool {
+  every name, branch in layout {
+    if name != outlet.name and is_in(reading, server, name) { branch.phase != outlet.branch.phase }
+  }
+}
+
+// `was` and `cord` are as they're remembered.
+spec fn is_safe(layout: Layout, reading: Reading, was: Outlet, cord: Cord) -> Bool {
+  layout.get(was.name) is some(branch)
+    and branch.strip == was.branch.strip
+    and branch.phase == was.branch.phase
+    and reading.get(was.name) is some(:free)
+    and has_phase_to_itself(layout, reading, cord.server, was)
+    and branch_load(cords_of(layout, reading), branch) + cord.current.units <= branch.rating.units
+}
+
+spec fn is_same_move(one: Suggestion, other: Suggestion) -> Bool {
+  one.cord.server.lower_ascii() == other.cord.server.lower_ascii()
+    and one.cord.outlet.name == other.cord.outlet.name
+    and one.to.name == other.to.name
+}
+
+// The outlet of this name, on the branch that the map now gives it.
+spec fn on_map(layout: Layout, name: Text) -> Outlet? {
+  layout.get(name).map(branch => Outlet { name, branch })
+}
+
+pub fn reply(layout: Layout, reading: Reading, least_gain: Amps, memory: Memory?) -> Reply {
+  proved require outlet_map.has_one_spelling(layout), readings.has_one_spelling(reading)
+
+  // All advice that isn't a repeat is what the reading would get without `--follow`.
+  claim if memory is none or not advice.matches(layout, reading) {
+    result is :plain(given) and identical(given, advice.advise(layout, reading, least_gain))
+  }
+
+  claim if result is :withdrawn(_, fresh) | :done(_, _, fresh) {
+    identical(fresh, advice.advise(layout, reading, least_gain))
+  }
+
+  // A repeat is the same move, and keeps all the rules on this reading and this map.
+  claim if memory is some(last) and advice.matches(layout, reading) and result is :plain(given) {
+    given is :move(again)
+      and is_same_move(again, last.move)
+      and again.is_right_for(cords_of(layout, reading))
+      and advice.is_free(layout, reading, again.to)
+      and again.warns_of_power() == not advice.has_other_power(reading, again.cord)
+  }
+
+  // `waiting` has no advice in it, so no move is suggested while the cord is out.
+  claim if memory is some(last) and advice.matches(layout, reading) {
+    (result is :waiting(_, _, _)) == is_out(reading, last)
+  }
+
+  claim if result is :waiting(move, safe, _) {
+    memory is some(last)
+      and identical(last.move, move)
+      and safe
+        == if is_safe(layout, reading, move.to, move.cord) {
+          on_map(layout, move.to.name)
+        } else if is_safe(layout, reading, move.cord.outlet, move.cord) {
+          on_map(layout, move.cord.outlet.name)
+        } else {
+          none
+        }
+  }
+
+  claim if result is :done(move, plugged, _) | :stop(move, plugged, _) {
+    memory is some(last)
+      and identical(last.move, move)
+      and layout.get(plugged.name) == plugged.branch
+      and is_in(reading, move.cord.server, plugged.name)
+      and (result is :done(_, _, _))
+        == has_phase_to_itself(layout, reading, move.cord.server, plugged)
+  }
+
+  claim if result is :waiting(_, _, overloaded) | :stop(_, _, overloaded) {
+    every branch: Branch {
+      overloaded.has(branch)
+        == (branch_load(cords_of(layout, reading), branch) > branch.rating.units)
+    }
+  }
+
+  some(last) = memory else return :plain(advice.advise(layout, reading, least_gain))
+  found = advice.survey(layout, reading) catch mismatch { return :plain(mismatch) }
+  cord = last.move.cord
+  if has_server(reading, cord.outlet.name, cord.server) {
+    proof advice.backups_are_in_the_reading(layout, reading)
+    return repeat_or_withdraw(found, least_gain, last.move)
+  }
+
+  plugged = new_outlet(layout, reading, last) else {
+    safe = safe_outlet(layout, reading, found.judge.hall, last.move.to, cord)
+      else safe_outlet(layout, reading, found.judge.hall, cord.outlet, cord)
+    return :waiting(last.move, safe, found.judge.overloaded)
+  }
+
+  if shares_phase(layout, reading, cord.server, plugged) {
+    :stop(last.move, plugged, found.judge.overloaded)
+  } else {
+    :done(last.move, plugged, advice.suggest(found, least_gain))
+  }
+}
 
 // Two readings may spell a server with different capitals.
 fn is_server(usage: Usage, server: Text) -> Bool {
@@ -30,59 +158,53 @@ fn cord_count(reading: Reading, server: Text) -> Int {
   reading.count((_, usage) => is_server(usage, server))
 }
 
-// The outlets that have this server, in the map's order.
-fn outlets_of(layout: Layout, reading: Reading, server: Text) -> List<Outlet> {
-  var outlets = List<Outlet>()
-  for name, branch in layout {
-    if has_server(reading, name, server) { outlets.push(Outlet { name, branch }) }
+// Where a cord has gone, once it has left its old outlet. None if it's out.
+fn new_outlet(layout: Layout, reading: Reading, last: Memory) -> Outlet? {
+  proved require advice.matches(layout, reading)
+  proved require not is_in(reading, last.move.cord.server, last.move.cord.outlet.name)
+  claim (result is none) == is_out(reading, last)
+  claim if result is some(outlet) {
+    layout.get(outlet.name) == outlet.branch and is_in(reading, last.move.cord.server, outlet.name)
   }
 
-  outlets
-}
-
-pub fn reply(layout: Layout, reading: Reading, least_gain: Amps, memory: Memory?) -> Reply {
-  proved require outlet_map.has_one_spelling(layout), readings.has_one_spelling(reading)
-
-  some(last) = memory else return :plain(advice.advise(layout, reading, least_gain))
-  found = advice.survey(layout, reading) catch mismatch { return :plain(mismatch) }
-  cord = last.move.cord
-  if has_server(reading, cord.outlet.name, cord.server) {
-    return repeat_or_withdraw(found, least_gain, last.move)
-  }
-
-  outlets = outlets_of(layout, reading, cord.server)
-  plugged = new_outlet(reading, outlets, last) else {
-    safe = safe_outlet(found, outlets, last.move.to, cord.current)
-      else safe_outlet(found, outlets, cord.outlet, cord.current)
-    return :waiting(last.move, safe, found.judge.overloaded)
-  }
-
-  if outlets.any(other => other != plugged and other.branch.phase == plugged.branch.phase) {
-    :stop(last.move, plugged, found.judge.overloaded)
-  } else {
-    :done(last.move, plugged, advice.suggest(found, least_gain))
-  }
-}
-
-// Which of its server's outlets a cord has gone to, once it has left its old one. None if it's out.
-fn new_outlet(reading: Reading, outlets: [Outlet], last: Memory) -> Outlet? {
   server = last.move.cord.server
-  if outlets.first_where(outlet => outlet.name == last.move.to.name) is some(asked) { return asked }
-  if cord_count(reading, server) < cord_count(last.reading, server) { return none }
+  asked = last.move.to.name
+  if layout.get(asked) is some(branch) and has_server(reading, asked, server) {
+    return Outlet { name: asked, branch }
+  }
 
-  outlets.first_where(outlet => not has_server(last.reading, outlet.name, server))
-    else panic("the server has left one outlet and has no fewer cords, so it has a new one")
+  if cord_count(reading, server) < cord_count(last.reading, server) { return none }
+  for name, branch in layout {
+    if has_server(reading, name, server) and not has_server(last.reading, name, server) {
+      return Outlet { name, branch }
+    }
+  }
+
+  panic("the server has left one outlet and has no fewer cords, so it has a new one")
 }
 
-// The outlet as the map now has it, if it's safe for a cord whose server is still in `others`.
-fn safe_outlet(found: Survey, others: [Outlet], was: Outlet, current: Amps) -> Outlet? {
-  outlet = try found.free.first_where(free => free.name == was.name)
-  branch = outlet.branch
-  is_safe = branch.strip == was.branch.strip
-    and branch.phase == was.branch.phase
-    and others.all(other => other.branch.phase != branch.phase)
-    and found.judge.hall.load(branch) + current.units <= branch.rating.units
-  if is_safe { outlet } else { none }
+fn shares_phase(layout: Layout, reading: Reading, server: Text, outlet: Outlet) -> Bool {
+  claim result == not has_phase_to_itself(layout, reading, server, outlet)
+
+  layout.any((name, branch) => {
+    branch.phase == outlet.branch.phase
+      and name != outlet.name
+      and has_server(reading, name, server)
+  })
+}
+
+// The outlet as the map now has it, if the cord that's out may go there.
+fn safe_outlet(layout: Layout, reading: Reading, hall: Wiring, was: Outlet, cord: Cord) -> Outlet? {
+  proved require hall.cords == cords_of(layout, reading)
+  claim result == if is_safe(layout, reading, was, cord) { on_map(layout, was.name) } else { none }
+
+  branch = try layout.get(was.name)
+  outlet = Outlet { name: was.name, branch }
+  if branch.strip != was.branch.strip or branch.phase != was.branch.phase { return none }
+  if reading.get(outlet.name) is not some(:free) { return none }
+  if shares_phase(layout, reading, cord.server, outlet) { return none }
+  if hall.load(branch) + cord.current.units > branch.rating.units { return none }
+  outlet
 }
 
 fn repeat_or_withdraw(found: Survey, least_gain: Amps, last: Suggestion) -> Reply {
@@ -107,7 +229,7 @@ fn judge_again(found: Survey, last: Suggestion) -> Suggestion? {
 }
 
 // The advice that's printed as part of this reply.
-pub fn Reply.advice(self) -> Advice? {
+fn Reply.advice(self) -> Advice? {
   match self {
     :plain(given) | :withdrawn(_, given) | :done(_, _, given) => given
     :stop(_, _, _) | :waiting(_, _, _) => none
@@ -116,6 +238,14 @@ pub fn Reply.advice(self) -> Advice? {
 
 // Any move that's printed is remembered, and only `no move` leaves nothing to follow.
 pub fn remember(edit memory: Memory?, given: Reply, reading: Reading) {
+  claim match given {
+    :plain(:move(move)) | :withdrawn(_, :move(move)) | :done(_, _, :move(move)) =>
+      memory is some(now) and identical(now.move, move) and identical(now.reading, reading)
+    :plain(:no_move(_, _)) | :withdrawn(_, :no_move(_, _)) | :done(_, _, :no_move(_, _)) =>
+      memory is none
+    else => identical(memory, old memory)
+  }
+
   match given.advice() {
     some(:move(move)) => memory = Memory { move, reading }
     some(:no_move(_, _)) => memory = none

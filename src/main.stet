@@ -67,6 +67,18 @@ fn answer(
   claim never uses Stdout except [io.write_stdout]
   claim if succeeds { io.write_stdout.calls.size == 1 }
 
+  // The memory only changes with `--follow`, and then by the reply that was printed.
+  claim if not options.follow or outcome is :spoiled(_, _) { identical(memory, old memory) }
+  claim if succeeds and options.follow and outcome is :complete(_) {
+    follow.remember.calls.size == 1
+  }
+
+  claim before follow.remember(_, given, reading) {
+    last respond(_, _, _, _) returned printed
+      and identical(given, printed)
+      and identical(outcome, :complete(reading))
+  }
+
   reply = respond(map, outcome, options.least_gain, memory)
   io.write_stdout(advice_line(count, reply))
   if options.follow and outcome is :complete(reading) {

@@ -30,16 +30,17 @@ pub spec fn keeps_rules(cords: [Cord], move: Move) -> Bool {
     and every branch: Branch { branch_load(after, branch) <= branch.rating.units }
 }
 
+spec fn higher_load(cords: [Cord], strip: Text, a: Phase, b: Phase) -> Int {
+  max(phase_load(cords, strip, a), phase_load(cords, strip, b))
+}
+
 // How many milliamps the move takes off the higher of the two phases that it touches.
 spec fn gain(cords: [Cord], move: Move) -> Int {
   if move.cord >= cords.size { return 0 }
   strip = move.to.branch.strip
   from = cords[move.cord].outlet.branch.phase
   to = move.to.branch.phase
-  after = moved(cords, move)
-
-  max(phase_load(cords, strip, from), phase_load(cords, strip, to))
-    - max(phase_load(after, strip, from), phase_load(after, strip, to))
+  higher_load(cords, strip, from, to) - higher_load(moved(cords, move), strip, from, to)
 }
 
 // The rules allow it, and either it gains enough or some branch is over its rating.
@@ -77,6 +78,10 @@ pub fn Judge.recommends(self, move: Move, least_gain: Amps) -> Bool {
   require move.cord < @hall.cords.size
   claim result == is_worth_making(@hall.cords, move, least_gain)
 
+  prove if @overloaded.first() is some(branch) {
+    branch_load(@hall.cords, branch) > branch.rating.units
+  }
+
   @allows(move) and (least_gain == 0 or not @overloaded.is_empty() or @gains(move, least_gain))
 }
 
@@ -89,7 +94,21 @@ fn Judge.gains(self, move: Move, least_gain: Amps) -> Bool {
   to = move.to.branch.phase
   now = @hall.currents(move.to.branch.strip)
   after = currents_after(@hall, move)
+  spec was = higher_load(@hall.cords, move.to.branch.strip, from, to)
+  spec will_be = higher_load(moved(@hall.cords, move), move.to.branch.strip, from, to)
+  proof higher_is_exact(now, @hall.cords, move.to.branch.strip, from, to)
+  proof higher_is_exact(after, moved(@hall.cords, move), move.to.branch.strip, from, to)
+  proof phases.subtracting_is_exact(was, will_be)
   max(now.on(from), now.on(to)) - max(after.on(from), after.on(to)) >= F64(least_gain.units)
+}
+
+proof fn higher_is_exact(currents: PhaseCurrents, cords: [Cord], strip: Text, a: Phase, b: Phase) {
+  require cords.size <= wiring.max_cords
+  require every phase: Phase { currents.on(phase) == F64(phase_load(cords, strip, phase)) }
+  claim 0 <= higher_load(cords, strip, a, b) <= 1_000_000 * wiring.max_cords
+  claim max(currents.on(a), currents.on(b)) == F64(higher_load(cords, strip, a, b))
+
+  wiring.loads_are_bounded(cords, strip)
 }
 
 fn Judge.lowers_peak(self, move: Move) -> Bool {
