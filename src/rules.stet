@@ -107,8 +107,6 @@ proof fn higher_is_exact(currents: PhaseCurrents, cords: [Cord], strip: Text, a:
   require every phase: Phase { currents.on(phase) == F64(phase_load(cords, strip, phase)) }
   claim 0 <= higher_load(cords, strip, a, b) <= 1_000_000 * wiring.max_cords
   claim max(currents.on(a), currents.on(b)) == F64(higher_load(cords, strip, a, b))
-
-  wiring.loads_are_bounded(cords, strip)
 }
 
 fn Judge.lowers_peak(self, move: Move) -> Bool {
