@@ -22,6 +22,21 @@ The currents are those of L1/L2/L3. For live use, pipe the meter's feed in. Each
 
 A bad reading or an unavailable map gets `no advice` and the reason, and the advisor carries on. It exits with 0 when the feed ends, with 1 if that's partway through a reading or input or output fails, and with 2 for a wrong command line or a folder that isn't there. It also exits with 2 if the library can't start at all, and with 101 if the helper process that restarts the library is killed.
 
+## Options
+These work alone or together.
+
+**`--least-gain AMPS`** skips moves that lower the higher of their two phases by less than AMPS, unless some branch is over its rating. AMPS is written as in the feed, and 0 changes nothing. If no move is left, the line is like `no move: none gains 0.5 A within the rules`.
+
+**`--follow`** sees each move through before it suggests another. It remembers the last move and the latest reading that gave it. Below, that's web from A1 to A5, and fresh advice is what the reading would get without this option. The first row that fits decides.
+
+| The reading shows | The line |
+|-|-|
+| web still in A1 | The same move, with this reading's currents and cautions, however little it gains. But if it's no longer allowed, or has a caution while the fresh advice is a move with none, `withdrawn: web from A1 to A5; ` and the fresh advice. |
+| web in A5, or with as many cords as before or more | `done: web is in A5; ` or `done: web is in A4, not A5; `, and the fresh advice. But if that outlet's phase has another of web's cords, `stop: web in A4 shares L2 with another of its cords`, and the move is kept. |
+| the cord out | `waiting: web is out of A1: `, and then `plug it into A5 (branch B3, L3)` if A5 is safe, `plug it back into A1 (branch B1, L1)` if only A1 is, or `neither A5 nor A1 is safe`. |
+
+An outlet is safe if it's free, the map still has it on the same strip and phase, none of web's cords is on that phase, and its branch has room for the cord's remembered current. A `waiting` or `stop` line ends by naming any branches that are over their ratings. Between readings, a server is the same whatever its capitals from A to Z. `no advice` forgets nothing, but a restart gives up the move.
+
 ## How sure it is
 **Proved,** for any answer from the library and any reading, counting every cord in it, idle or not, and with no rounding:
 - A suggested move takes a cord from where the reading shows it to an outlet of the same strip that the reading shows as free.
@@ -31,11 +46,20 @@ A bad reading or an unavailable map gets `no advice` and the reason, and the adv
 - After it, no branch is over its breaker rating.
 - It has a caution about losing power if and only if the reading shows no other cord of its server drawing current.
 - The currents that are worked out for it are the strip's, before and after the move.
+- Unless it's a repeat, it gains at least `--least-gain`, or else some branch is over its rating. At 0, every allowed move gains enough.
 - The advice is `no move` only if these rules allow none, and it then lists exactly the branches that are over their ratings.
-- The advice is a move or `no move` if and only if asking for the layout succeeded, no line of the reading was refused, and the reading names just the map's outlets. The layout is what the library answered for that same reading.
+- Without `--follow`, the advice is a move or `no move` if and only if asking for the layout succeeded, no line of the reading was refused, and the reading names just the map's outlets. The layout is what the library answered for that same reading.
 - No move comes from a reading or a layout that spells a server, a strip or a branch with different capitals, from A to Z.
 - A reading holds what its lines said. None is dropped, overwritten or carried over to the next, and an outlet is free only if its line names no server.
-- Apart from `--help`, all that goes to standard output is that advice, put into words.
+- Apart from `--help`, all that goes to standard output is that advice, or one of the lines below, put into words.
+
+**Proved for `--follow`,** whatever is remembered, and however the map has changed since:
+- A repeated move has the same server and outlets, and keeps the rules above on the reading and the map that it's repeated for. All other advice is what the reading would get without the option.
+- A reading that can be judged gets `waiting`, which suggests no move, if and only if the server is in neither outlet and has fewer cords than in the remembered reading.
+- That line sends the cord to its new outlet if that's safe, back if only the old one is, and otherwise nowhere.
+- `done` and `stop` name an outlet that has the server. It's `stop` if and only if another of the server's cords is on that phase.
+- `waiting` and `stop` list exactly the branches that are over their ratings.
+- A move that's printed is remembered with its reading, `no move` leaves nothing remembered, and any other line changes nothing. Without the option, no reading changes what's remembered.
 
 **Where the proofs stop.** They begin at the library's answer and at each line that the parser is given, and end before the advice is put into words. They don't show that the advisor never crashes. They take the library's word for the wiring, and the feed's for which cord is whose.
 
@@ -43,10 +67,11 @@ A bad reading or an unavailable map gets `no advice` and the reason, and the adv
 
 **Only tested:**
 - The Python library: reading the map file, and refusing one that lists an outlet or a branch twice, or spells a name in two ways.
-- That a valid line of the feed is accepted, that its amps are read as the right number, which bad line and mistake are named, and that the main loop hands on every line and every reading.
+- That a valid line of the feed is accepted, that its amps are read as the right number, which bad line and mistake are named, and that the main loop hands on every line and every reading, with the options and what's remembered.
 - That a server, a strip or a branch is refused if its name has a character that can't be seen.
 - That the move is the best of those allowed, which of the two cautions about losing power it gets, the caution about a rating, and the wording of each line, including how its numbers are written. Whole lines of advice are compared with a slow model's, on random halls.
+- With `--follow`, the choice between repeating a move and withdrawing it, and which outlet `done` or `stop` names. Whole lines are compared with a slow model's, in random sessions that fumble moves and edit the map. A script also edits the real map while a move is being followed.
 - That the library's answer comes from the file as it stands. A script edits the map in five ways during a run, and compares each answer with a new advisor's.
 - That a working library counts as available, that a crash, a hang or a bad map file doesn't, and the reload afterward. Scripts kill the real library, and make it hang.
 
-A reading of 48,000 outlets takes 0.2 to 0.3 s, and about 0.1 s more if the map has just been edited.
+A reading of 48,000 outlets takes 0.2 to 0.3 s, with or without the options, and about 0.1 s more if the map has just been edited.
