@@ -1,7 +1,7 @@
 # Notes
 
 ## Open questions about the spec
-- With `--follow`, should a server's cords be counted from the first reading that gave the move, and not the latest? Say that a technician pulls web's other cord, in A3, by mistake, and the move is repeated with its caution. If they then put that cord back and pull A1's before the next reading, web has as many cords as before. So the line is `done: web is in A3, not A5`, with fresh advice, though a cord is out. The readings look just like a move from A1 to A3, and the advisor does as the ticket says.
+- Should a split be suggested even if it doesn't lower its strip's highest phase? The ticket on splits doesn't say that it has to, but SPEC.md says so of every move, and the ticket doesn't lift that. So a split has to keep rules 1 to 9, like any move. A server whose cords are all on one phase is therefore left there, with no warning, unless that phase alone is the highest on one of its strips, and moving a cord lowers it.
 
 ## Rules that must always hold
 1. A suggested move strictly lowers the highest phase current of its strip.
@@ -16,20 +16,24 @@
 10. With `--follow`, no other move is suggested while the suggested cord is out.
 11. A cord that's out is only ever sent to a safe outlet. That's a free one, which the map as it stands has on the same strip and phase as before, with none of the server's cords on its phase, and with room on its branch for the cord's remembered current. This isn't a new move, so rules 1, 2, 4 and 9 don't apply to it.
 12. A repeated move keeps rules 1 to 9, on the reading and the map that it's repeated for.
+13. A move's line says that it splits a server's cords if and only if it does. A split takes one cord of a server that has two or more, all on one phase, to another phase. Every cord counts, on any strip, idle or not.
+14. With `--follow`, a reading that can be judged gets `waiting` if the server is in neither of the move's outlets, and has fewer cords than before. "Before" is the reading that showed it with the most cords, of those that have given this move since it was fresh advice, and the latest of them in a tie.
 
 ## Other rules
 - The highest phase current is each strip's own. The hall's totals aren't balanced, so a move can raise the hall's highest phase.
 - L1 to L3 are the same phases on every strip, so a server's cords are kept on different phases even when they're on different strips.
 - While a branch is over its rating, the only moves suggested, on any strip, are those that leave no branch over.
-- Of the allowed moves, those with no caution come first, and two cautions count the same as one. Then come those on the strip with the highest peak, then the lowest new peak, and then the highest new lowest phase. A tie goes to the outlets that come first in the map.
+- Of the allowed moves, splits with no caution come first, and then other moves with no caution. Two cautions count the same as one, and a split with a caution is ranked like any other move. Within each group, first come those on the strip with the highest peak, then the lowest new peak, and then the highest new lowest phase. A tie goes to the outlets that come first in the map.
 - A cord is assumed to draw the same current after it's moved. Without `--least-gain`, any gain counts, even a milliamp.
-- A move's gain is measured on the two phases that it touches, so the strip's peak may fall by less than `--least-gain`. That option is ignored while any branch, on any strip, is over its rating, and for a repeated move.
+- A move's gain is measured on the two phases that it touches, so the strip's peak may fall by less than `--least-gain`. That option is ignored while any branch, on any strip, is over its rating, for a split with no caution, and for a repeated move.
 - If two phases share a strip's peak, no single move lowers it, so that strip gets none.
 - A server whose cords already share a phase doesn't stop other servers' cords from being moved.
 - When there's no move, the line names any branches that are over their ratings.
 - A repeated move is worded as a new one is, with this reading's spelling of the server and this map's branches, and those are then what's remembered. `withdrawn`, `done`, `stop` and `waiting` use the remembered spelling.
 - Between readings, only a server's name may change its capitals. If the map respells a strip while a cord is out, it counts as another strip, so neither outlet is safe. A branch may be renamed or get a new rating.
 - A move is done once its server is in the new outlet, on a phase of its own, even if another of its cords is missing by then.
+- If another of the server's cords goes missing while a move is being repeated, and the cord is then moved to an outlet that wasn't asked for, the line is `waiting` until the missing cord is back, or the server is in one of the move's outlets.
+- A split's cord that's out isn't sent back to its old outlet while the server's other cords are on that phase, since rule 11 doesn't count that as safe.
 - If a cord that's out never comes back, as when its server is taken away or renamed, the advisor waits until it's restarted.
 - An outlet that draws current with no server named spoils its reading, since it may be some server's other cord. A cord that draws 0 A still takes up its outlet and its phase.
 - A server's name with a character that can't be seen, such as a no-break space, a joiner or a control character, spoils its reading. One in a strip's or a branch's name makes the map unavailable.
