@@ -13,6 +13,7 @@ pub data Suggestion {
   to: Outlet,
   now: PhaseCurrents,
   after: PhaseCurrents,
+  is_split: Bool,
   risks: List<Risk>,
 }
 
@@ -239,6 +240,7 @@ pub fn Suggestion.of(found: Survey, move: Move) -> Suggestion {
     to: move.to,
     now: hall.currents(move.to.branch.strip),
     after: rules.currents_after(hall, move),
+    is_split: found.judge.splits(move),
     risks: found.supplies.risks_of_unplugging(hall, cord),
   }
 }
@@ -262,9 +264,11 @@ pub fn overload_warning(overloaded: [Branch]) -> Text {
 }
 
 fn Suggestion.describe(self) -> Text {
+  from = @cord.outlet.branch.phase
+  split = if @is_split { ". This splits its cords, which are all on {from.label}" } else { "" }
   cautions = @risks.map(risk => ". CAUTION: {caution(risk)}").join("")
   "move {@cord.server} from {place(@cord.outlet)} to {place(@to)}: "
-    + "strip {@to.branch.strip} goes from {in_amps(@now)} to {in_amps(@after)}{cautions}"
+    + "strip {@to.branch.strip} goes from {in_amps(@now)} to {in_amps(@after)}{split}{cautions}"
 }
 
 fn caution(risk: Risk) -> Text {

@@ -44,6 +44,15 @@ test "a move that's risky while the cord is out says so" {
     .ends_with("2/2/0 A. CAUTION: while it's unplugged, branch 3 of strip B may exceed its rating")
 }
 
+test "a split names the phase that it leaves, before any caution" {
+  expect advice_for("A2x A2y A3x B2x", "A2x 2 web, A2y 5 db, A3x 0, B2x 1 web")
+    .ends_with("0/5/2 A. This splits its cords, which are all on L2")
+  expect advice_for("A1x A1y A2x B1x", "A1x 2 web, A1y 2 db, A2x 0, B1x 9 web").ends_with(
+    "2/2/0 A. This splits its cords, which are all on L1. "
+      + "CAUTION: while it's unplugged, branch 1 of strip B may exceed its rating"
+  )
+}
+
 // A hall, as the advisor is given it and as the model is.
 data DrawnHall { layout: Layout, lines: List<Text>, cords: List<Cord>, free: List<Outlet> }
 
@@ -103,12 +112,13 @@ test "the drawn halls reach every kind of advice" {
   for _ in 0..4000 { lines.push(expect_same_as_model(draw_hall(edit rng))) }
   for ending in [
     " A", "will lose power", "may lose power", "exceed its rating", "within the rules",
-    "of strip B",
+    "of strip B", "all on L1", "all on L2", "all on L3",
   ] {
     expect lines.count(line => line.ends_with(ending)) >= 20
   }
 
   expect lines.count(line => line.contains("may lose power. CAUTION: while")) >= 5
+  expect lines.count(line => line.contains("splits") and line.contains("CAUTION")) >= 20
 }
 
 test "with a least gain, the advice is the model's too" {

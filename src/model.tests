@@ -64,6 +64,12 @@ fn caution(cords: [Cord], index: Int) -> Text {
   idle
 }
 
+fn is_split(cords: [Cord], index: Int, to: Outlet) -> Bool {
+  server = cords[index].server
+  on = cords.filter(each => each.server == server).map(each => each.outlet.branch.phase)
+  on.size >= 2 and on.all(phase => phase == on[0]) and to.branch.phase != on[0]
+}
+
 fn gain(cords: [Cord], index: Int, to: Outlet) -> Int {
   var after = copy cords
   after[index].outlet = to
@@ -100,8 +106,15 @@ fn move_text(cords: [Cord], index: Int, to: Outlet) -> Text {
   strip = to.branch.strip
   var after = copy cords
   after[index].outlet = to
+  split = if is_split(cords, index, to) {
+    ". This splits its cords, which are all on L{Int(mover.outlet.branch.phase) + 1}"
+  } else {
+    ""
+  }
+
   "move {mover.server} from {outlet_text(mover.outlet)} to {outlet_text(to)}: "
     + "strip {strip} goes from {currents_text(cords, strip)} to {currents_text(after, strip)}"
+    + split
     + caution(cords, index)
 }
 

@@ -85,6 +85,15 @@ pub fn Judge.recommends(self, move: Move, least_gain: Amps) -> Bool {
   @allows(move) and (least_gain == 0 or not @overloaded.is_empty() or @gains(move, least_gain))
 }
 
+// Whether the move would split its server's cords, allowed or not.
+pub fn Judge.splits(self, move: Move) -> Bool {
+  require move.cord < @hall.cords.size
+
+  cord = @hall.cords[move.cord]
+  from = cord.outlet.branch.phase
+  move.to.branch.phase != from and @hall.has_all_cords_on(cord.server, from)
+}
+
 fn Judge.gains(self, move: Move, least_gain: Amps) -> Bool {
   require move.cord < @hall.cords.size
   require move.to.branch.strip == @hall.cords[move.cord].outlet.branch.strip

@@ -59,6 +59,23 @@ test "any gain will do while a branch is over its rating" {
   expect not is_worth([cord("web", "A1x", 0.001), cord("db", "A1y", 9.999)], 1000)
 }
 
+// Whether moving the first cord to the outlet is a split.
+fn would_split(cords: [Cord], to: Str) -> Bool {
+  Judge.new(wired(cords)).splits(Move { cord: 0, to: outlet(to) })
+}
+
+test "a split takes one of several cords off the phase that has them all" {
+  web = [cord("web", "A1x", 3), cord("web", each("A1y", "A4x", "B1x"), each(0, 1))]
+  expect would_split(web + [cord("db", "A2y", 1)], "A3x")
+  expect would_split(web + [cord("web", "B1y", 1)], "A3x")
+  expect not would_split(web, "A4y")
+  expect not would_split(web + [cord("web", each("A2y", "B2y"), each(0, 1))], "A3x")
+}
+
+test "a server's only cord can't be split" {
+  expect not would_split([cord("web", "A1x", 3), cord("db", "A1y", 3)], "A3x")
+}
+
 test "the currents after a move" {
   hall = wired([cord("web", "A1x", 3), cord("db", "A1y", 4), cord("app", "A3x", 1)])
   expect currents_after(hall, Move { cord: 0, to: outlet("A3y") })

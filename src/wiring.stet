@@ -105,6 +105,12 @@ pub fn Wiring.has_cord_on(self, server: Text, phase: Phase) -> Bool {
   (@by_server.get((server, phase)) else 0) > 0
 }
 
+// The server has two or more cords, and all of them are on this phase.
+pub fn Wiring.has_all_cords_on(self, server: Text, phase: Phase) -> Bool {
+  (@by_server.get((server, phase)) else 0) >= 2
+    and Phase.all.all(other => other == phase or not @has_cord_on(server, other))
+}
+
 // The branches that draw more than their breakers are rated for.
 pub fn Wiring.overloaded(self) -> List<Branch> {
   claim every branch: Branch {
