@@ -123,7 +123,7 @@ test "the drawn halls reach every kind of advice" {
 
 test "with a least gain, the advice is the model's too" {
   var rng = random.new(2), other_moves = 0, no_moves = 0
-  for _ in 0..4000 {
+  for _ in 0..6000 {
     hall = draw_hall(edit rng)
     line = expect_same_as_model(hall, draw_milliamps(edit rng, 4))
     if line == expect_same_as_model(hall) { continue }

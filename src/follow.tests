@@ -132,9 +132,12 @@ test "the drawn sessions reach every kind of line" {
   for _ in 0..1000 { lines.append(expect_same_as_model(edit rng)) }
   for (start, part) in [
     ("move", "CAUTION"),
+    ("move", "splits"),
     ("withdrawn", "; move"),
+    ("withdrawn", "splits"),
     ("withdrawn", "none gains"),
     ("done", "; move"),
+    ("done", "splits"),
     ("done", ", not"),
     ("stop", "OVER"),
     ("waiting", "plug it into"),

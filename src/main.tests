@@ -10,7 +10,8 @@ const none_lowers = "no move: none lowers a strip's highest phase within the rul
 
 const folders = [
   "hall", "bad_phase", "joined", "strip_capitals", "branch_capitals", "two_strips", "small_breaker",
-  "third_cord", "three_on_l1", "plain", "three_on_l2", "tight", "single_cords",
+  "third_cord", "three_on_l1", "plain", "three_on_l2", "tight", "single_cords", "roomy_l1",
+  "strips_a_and_c", "one_outlet_on_c",
 ]
 
 // The library reads the real testdata/, but main looks for the folder on the simulated disk.
@@ -500,6 +501,139 @@ test "the move that comes with `done` is followed next" with scenarios {
     (
       "A1 0, A2 0, A3 2 log, A4 2 web, A5 2 db",
       "done: db is in A5; no move: none lowers a strip's highest phase within the rules",
+    ),
+  ])
+}
+
+test "a split comes before a move that evens out the load better" with scenarios {
+  expect_answers("testdata/roomy_l1", [
+    (
+      "A1 1 web, A2 1 web, A7 4 db, A3 2 db, A4 0, A5 0, A6 0",
+      "move web from A1 (branch B1, L1) to A5 (branch B3, L3): "
+        + "strip A goes from 6/2/0 A to 5/2/1 A. "
+        + "This splits its cords, which are all on L1",
+    ),
+    (
+      "A1 0, A2 1 web, A7 4 db, A3 2 db, A4 0, A5 1 web, A6 0",
+      "move web from A2 (branch B1, L1) to A4 (branch B2, L2): "
+        + "strip A goes from 5/2/1 A to 4/3/1 A",
+    ),
+  ])
+}
+
+test "a split is suggested however little it gains" with scenarios {
+  expect_answers("--least-gain 1 testdata/roomy_l1", [
+    (
+      "A1 0.2 web, A2 0.3 web, A7 4 db, A3 2 db, A4 0, A5 0, A6 0",
+      "move web from A2 (branch B1, L1) to A5 (branch B3, L3): "
+        + "strip A goes from 4.5/2/0 A to 4.2/2/0.3 A. "
+        + "This splits its cords, which are all on L1",
+    ),
+    (
+      "A1 0.2 web, A2 0, A7 4 db, A3 2 db, A4 0, A5 0.3 web, A6 0",
+      "no move: none gains 1 A within the rules",
+    ),
+  ])
+}
+
+test "a split comes before a busier strip's move, and may span strips" with scenarios {
+  expect_answers("testdata/strips_a_and_c", [
+    (
+      "A1 4 db, A2 4 log, A3 1 db, A4 1 log, A5 0, A6 0, C1 0.5 fan, C2 1 web, C3 1.5 web, C4 0",
+      "move web from C2 (branch B2, L2) to C4 (branch B3, L3): "
+        + "strip C goes from 0.5/2.5/0 A to 0.5/1.5/1 A. "
+        + "This splits its cords, which are all on L2",
+    ),
+    (
+      "A1 1 web, A2 4 db, A3 1 db, A4 0, A5 0, A6 0, C1 1 web, C2 0.5 fan, C3 0.5 tape, C4 0.5 disk",
+      "move web from A1 (branch B1, L1) to A5 (branch B3, L3): "
+        + "strip A goes from 5/1/0 A to 4/1/1 A. "
+        + "This splits its cords, which are all on L1",
+    ),
+  ])
+}
+
+test "a split with a caution gets no preference" with scenarios {
+  expect_answers("testdata/one_outlet_on_c", [
+    (
+      "A1 1 web, A2 3 db, A3 1 db, A4 0, A5 0, A6 0, C1 0 web",
+      "move db from A2 (branch B1, L1) to A5 (branch B3, L3): "
+        + "strip A goes from 4/1/0 A to 1/1/3 A",
+    ),
+    (
+      "A1 1 web, A2 3 db, A3 1 db, A4 0.5 log, A5 2 fan, A6 0, C1 0 web",
+      "move web from A1 (branch B1, L1) to A6 (branch B3, L3): "
+        + "strip A goes from 4/1.5/2 A to 3/1.5/3 A. "
+        + "This splits its cords, which are all on L1. "
+        + "CAUTION: no other cord of it draws current, so it may lose power",
+    ),
+  ])
+}
+
+test "it's only a split if all of a server's cords are on one phase" with scenarios {
+  expect_answers("testdata/roomy_l1", [
+    (
+      "A1 1 web, A2 1 web, A7 3 db, A3 1 web, A4 1 db, A5 0, A6 0",
+      "move db from A7 (branch B1, L1) to A5 (branch B3, L3): "
+        + "strip A goes from 5/2/0 A to 2/2/3 A",
+    ),
+    (
+      "A1 1 web, A2 2 web, A7 1.5 web, A3 1 db, A4 0, A5 0, A6 0",
+      "move web from A2 (branch B1, L1) to A5 (branch B3, L3): "
+        + "strip A goes from 4.5/1/0 A to 2.5/1/2 A. "
+        + "This splits its cords, which are all on L1",
+    ),
+  ])
+}
+
+test "a split waits until the move in hand is done" with scenarios {
+  expect_answers("--follow testdata/roomy_l1", [
+    (
+      "A1 2.5 web, A2 0, A7 3 db, A3 0, A4 1 db, A5 0, A6 0",
+      "move db from A7 (branch B1, L1) to A5 (branch B3, L3): "
+        + "strip A goes from 5.5/1/0 A to 2.5/1/3 A",
+    ),
+    (
+      "A1 2.5 web, A2 2 web, A7 3 db, A3 0, A4 1 db, A5 0, A6 0",
+      "move db from A7 (branch B1, L1) to A5 (branch B3, L3): "
+        + "strip A goes from 7.5/1/0 A to 4.5/1/3 A",
+    ),
+    (
+      "A1 2.5 web, A2 2 web, A7 0, A3 0, A4 1 db, A5 3 db, A6 0",
+      "done: db is in A5; move web from A2 (branch B1, L1) to A3 (branch B2, L2): "
+        + "strip A goes from 4.5/1/3 A to 2.5/3/3 A. "
+        + "This splits its cords, which are all on L1",
+    ),
+  ])
+}
+
+test "a repeated move says that it splits only while it does" with scenarios {
+  expect_answers("--follow testdata/roomy_l1", [
+    (
+      "A1 1 web, A2 1 web, A7 4 db, A3 2 db, A4 0, A5 0, A6 0",
+      "move web from A1 (branch B1, L1) to A5 (branch B3, L3): "
+        + "strip A goes from 6/2/0 A to 5/2/1 A. "
+        + "This splits its cords, which are all on L1",
+    ),
+    (
+      "A1 1.1 web, A2 1 web, A7 4 db, A3 2 db, A4 0, A5 0, A6 0",
+      "move web from A1 (branch B1, L1) to A5 (branch B3, L3): "
+        + "strip A goes from 6.1/2/0 A to 5/2/1.1 A. "
+        + "This splits its cords, which are all on L1",
+    ),
+    (
+      "A1 1.1 web, A2 0, A7 4 db, A3 2 db, A4 1 web, A5 0, A6 0",
+      "move web from A1 (branch B1, L1) to A5 (branch B3, L3): "
+        + "strip A goes from 5.1/3/0 A to 4/3/1.1 A",
+    ),
+  ])
+}
+
+test "a split with a caution has to gain enough" with scenarios {
+  expect_answers("--least-gain 1 testdata/roomy_l1", [
+    (
+      "A1 0.5 web, A2 0 web, A7 4 db, A3 2 db, A4 0, A5 0, A6 0",
+      "no move: none gains 1 A within the rules",
     ),
   ])
 }

@@ -15,7 +15,7 @@ fn phase_totals(cords: [Cord], strip: Str) -> List<Int> {
 }
 
 // None if the move is forbidden, and otherwise lower is better.
-pub fn score(cords: [Cord], index: Int, to: Outlet) -> (Bool, Int, Int, Int)? {
+fn score(cords: [Cord], index: Int, to: Outlet) -> (Bool, Int, Int, Int)? {
   mover = cords[index]
   if mover.outlet.branch.strip != to.branch.strip { return none }
 
@@ -80,13 +80,19 @@ fn gain(cords: [Cord], index: Int, to: Outlet) -> Int {
   max(was[one], was[other]) - max(now[one], now[other])
 }
 
-fn best_move(cords: [Cord], free: [Outlet], least_gain: Int) -> (Int, Outlet)? {
+// The move to suggest. The cords and the free outlets are in the map's order.
+pub fn best_move(cords: [Cord], free: [Outlet], least_gain: Int) -> (Int, Outlet)? {
   is_urgent = cords.any(each => is_overloaded(cords, each.outlet.branch))
+  best_among(cords, free, (index, to) => is_split(cords, index, to) and caution(cords, index) == "")
+    else best_among(cords, free, (index, to) => is_urgent or gain(cords, index, to) >= least_gain)
+}
+
+fn best_among(cords: [Cord], free: [Outlet], counts: fn(Int, Outlet) -> Bool) -> (Int, Outlet)? {
   var best: ((Bool, Int, Int, Int), Int, Outlet)? = none
   for index in 0..cords.size {
     for to in free {
       this = score(cords, index, to) else continue
-      if not is_urgent and gain(cords, index, to) < least_gain { continue }
+      if not counts(index, to) { continue }
       if best is some((lowest, _, _)) and lowest <= this { continue }
       best = (this, index, to)
     }

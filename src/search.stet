@@ -1,4 +1,4 @@
-// Picks the best of the moves that the rules allow, and that are worth making.
+// Picks the best of the moves that the rules allow, and that are worth making or are safe splits.
 import ./phases { Amps }
 import ./risks { Supplies }
 import ./rules { Judge, Move }
@@ -21,7 +21,7 @@ pub fn best_move(judge: Judge, supplies: Supplies, free: [Outlet], least_gain: A
   }
 
   targets = targets_by_strip(free)
-  var best: Move? = none, best_rank = (false, 0.0, 0.0, 0.0)
+  var best: Move? = none, best_rank = (false, false, 0.0, 0.0, 0.0)
   for index, cord in judge.hall.cords {
     invariant if best is none {
       every done in 0..index { has_no_move(judge.hall.cords, done, free, least_gain) }
@@ -45,8 +45,9 @@ pub fn best_move(judge: Judge, supplies: Supplies, free: [Outlet], least_gain: A
       }
 
       move = Move { cord: index, to: free[at] }
-      if not judge.recommends(move, least_gain) { continue }
-      move_rank = rank(judge, supplies, move)
+      is_preferred = prefers(judge, supplies, move)
+      if not is_preferred and not judge.recommends(move, least_gain) { continue }
+      move_rank = rank(judge, supplies, move, is_preferred)
       if best is none or move_rank < best_rank {
         best = move
         best_rank = move_rank
@@ -82,11 +83,23 @@ fn targets_by_strip(free: [Outlet]) -> Map<Text, List<Size>> {
   targets
 }
 
-// Lower is better: a move with no risk, then the busiest strip, then the lowest peak, and then the
-// most even phases.
-fn rank(judge: Judge, supplies: Supplies, move: Move) -> (Bool, F64, F64, F64) {
+// A split that the rules allow, and that has no risk, comes first however little it gains.
+fn prefers(judge: Judge, supplies: Supplies, move: Move) -> Bool {
+  judge.splits(move)
+    and judge.allows(move)
+    and supplies.risks_of_unplugging(judge.hall, judge.hall.cords[move.cord]).is_empty()
+}
+
+// Lower is better: a preferred split, then a move with no risk, then the busiest strip, then the
+// lowest peak, and then the most even phases.
+fn rank(
+  judge: Judge,
+  supplies: Supplies,
+  move: Move,
+  is_preferred: Bool,
+) -> (Bool, Bool, F64, F64, F64) {
   is_risky = not supplies.risks_of_unplugging(judge.hall, judge.hall.cords[move.cord]).is_empty()
   now = judge.hall.currents(move.to.branch.strip)
   after = rules.currents_after(judge.hall, move)
-  (is_risky, -now.highest(), after.highest(), -after.lowest())
+  (not is_preferred, is_risky, -now.highest(), after.highest(), -after.lowest())
 }

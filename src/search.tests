@@ -58,6 +58,26 @@ test "a move with no risk comes before a better one that powers a server off" {
   expect best(cords, ["A3x"]) == "A1z A3x"
 }
 
+test "of several splits, the one on the busiest strip comes first" {
+  cords = [cord("web", "A1x", 2), cord("web", "A1y", 2), cord("db", "B1x", 1), cord("db", "B1y", 4)]
+  expect best(cords, ["A2x", "B2x"]) == "B1x B2x"
+  expect best(cords, ["A2x"]) == "A1x A2x"
+}
+
+test "a split has to lower its strip's peak" {
+  web = [cord("web", "A1x", 1), cord("web", "A1y", 1)]
+  expect best(web + [cord("db", "A2x", 1.999)], ["A3x"]) == "A1x A3x"
+  expect best(web + [cord("db", "A2x", each(2, 5))], ["A3x"]) == "none"
+  expect best([cord("web", "A1x", 0), cord("web", "A1y", 3)], ["A3x"]) == "none"
+}
+
+test "a split has to leave every branch within its rating" {
+  cords = [cord("web", "A1x", 3), cord("web", "A1y", 3), cord("db", "A4x", 9)]
+  expect best(cords + [cord("app", "A2x", 7)], ["A2y"]) == "A1x A2y"
+  expect best(cords + [cord("app", "A2x", 7.001)], ["A2y"]) == "none"
+  expect best(cords + [cord("app", "B1x", 11)], ["A2y"]) == "none"
+}
+
 // Few of each, so that ties, shared servers and full branches are common.
 type Digit = Int where 1 <= it <= 4
 type Server = Int where 0 <= it <= 7
@@ -74,16 +94,8 @@ fn expect_same_as_model(sockets: [Socket]) {
     }
   }
 
-  var scores = List<(Bool, Int, Int, Int)>()
-  for index in 0..cords.size {
-    scores.append(free.filter_map(to => model.score(cords, index, to)))
-  }
-
-  match search(cords, free) {
-    some(move) =>
-      expect not scores.is_empty() and model.score(cords, move.cord, move.to) == scores.min()
-    none => expect scores.is_empty()
-  }
+  expect search(cords, free).map(move => (Int(move.cord), move.to))
+    == model.best_move(cords, free, 0)
 }
 
 test "the search agrees with the model" (sockets: List<Socket>) { expect_same_as_model(sockets) }
