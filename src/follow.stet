@@ -6,8 +6,9 @@ import ./readings { Reading, Usage }
 import ./rules { Move }
 import ./wiring { Branch, Cord, Outlet, Wiring, branch_load }
 
-// The move that was last suggested, and the latest reading that gave it.
-pub data Memory { move: Suggestion, reading: Reading }
+// The move as it was last suggested. Of the readings that have given it since it was fresh advice,
+// `fullest` is the latest of those that showed its server with the most cords.
+pub data Memory { move: Suggestion, fullest: Reading }
 
 // The Suggestion in a case is the remembered one.
 pub type Reply =
@@ -33,7 +34,7 @@ spec fn is_out(reading: Reading, last: Memory) -> Bool {
   server = last.move.cord.server
   not is_in(reading, server, last.move.cord.outlet.name)
     and not is_in(reading, server, last.move.to.name)
-    and cords_shown(reading, server) < cords_shown(last.reading, server)
+    and cords_shown(reading, server) < cords_shown(last.fullest, server)
 }
 
 // No outlet on this one's phase, on any strip, has the server, unless it's this one.
@@ -158,6 +159,11 @@ fn cord_count(reading: Reading, server: Text) -> Int {
   reading.count((_, usage) => is_server(usage, server))
 }
 
+fn has_lost_a_cord(reading: Reading, last: Memory) -> Bool {
+  server = last.move.cord.server
+  cord_count(reading, server) < cord_count(last.fullest, server)
+}
+
 // Where a cord has gone, once it has left its old outlet. None if it's out.
 fn new_outlet(layout: Layout, reading: Reading, last: Memory) -> Outlet? {
   proved require advice.matches(layout, reading)
@@ -173,9 +179,9 @@ fn new_outlet(layout: Layout, reading: Reading, last: Memory) -> Outlet? {
     return Outlet { name: asked, branch }
   }
 
-  if cord_count(reading, server) < cord_count(last.reading, server) { return none }
+  if has_lost_a_cord(reading, last) { return none }
   for name, branch in layout {
-    if has_server(reading, name, server) and not has_server(last.reading, name, server) {
+    if has_server(reading, name, server) and not has_server(last.fullest, name, server) {
       return Outlet { name, branch }
     }
   }
@@ -236,18 +242,39 @@ fn Reply.advice(self) -> Advice? {
   }
 }
 
+// This reading, unless the remembered one showed the move's server with more cords.
+spec fn fuller(memory: Memory?, reading: Reading) -> Reading {
+  some(last) = memory else return reading
+  server = last.move.cord.server
+  if cords_shown(last.fullest, server) > cords_shown(reading, server) {
+    last.fullest
+  } else {
+    reading
+  }
+}
+
 // Any move that's printed is remembered, and only `no move` leaves nothing to follow.
 pub fn remember(edit memory: Memory?, given: Reply, reading: Reading) {
   claim match given {
-    :plain(:move(move)) | :withdrawn(_, :move(move)) | :done(_, _, :move(move)) =>
-      memory is some(now) and identical(now.move, move) and identical(now.reading, reading)
+    :plain(:move(move)) => memory is some(now)
+      and identical(now.move, move)
+      and identical(now.fullest, fuller(old memory, reading))
+    :withdrawn(_, :move(move)) | :done(_, _, :move(move)) =>
+      memory is some(now) and identical(now.move, move) and identical(now.fullest, reading)
     :plain(:no_move(_, _)) | :withdrawn(_, :no_move(_, _)) | :done(_, _, :no_move(_, _)) =>
       memory is none
     else => identical(memory, old memory)
   }
 
   match given.advice() {
-    some(:move(move)) => memory = Memory { move, reading }
+    some(:move(move)) => {
+      // While a move is in hand, a plain one is its repeat.
+      if given is :plain(_) and edit memory is some(last) and has_lost_a_cord(reading, last) {
+        last.move = move
+      } else {
+        memory = Memory { move, fullest: reading }
+      }
+    }
     some(:no_move(_, _)) => memory = none
     else => {}
   }

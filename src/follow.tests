@@ -55,8 +55,12 @@ fn Hall.change(edit self, edit rng: random.Rng, move: Suggestion?) {
   from = @sockets.find_where(socket => socket.name == move?.cord.outlet.name) else anywhere
   to = @sockets.find_where(socket => socket.name == move?.to.name) else anywhere
   at = [from, to, anywhere][rng.below(3)]
+  other_cord = @sockets.find_where(socket => {
+    socket.name != @sockets[from].name and socket.load?.server == @sockets[from].load?.server
+  })
+
   branch = @sockets[at].branch
-  match rng.below(20) {
+  match rng.below(22) {
     0..=3 => @unplug(from)
     4 => @unplug(anywhere)
     5..=6 => @plug(to)
@@ -68,7 +72,8 @@ fn Hall.change(edit self, edit rng: random.Rng, move: Suggestion?) {
     16 => @branches[branch].rating = draw_amps(edit rng, 2, 14)
     17 => @branches[branch].name = Name("{@branches[branch].name}x")
     18 => @sockets[at].name.add("x")
-    else => rng.shuffle(edit @sockets)
+    19 => rng.shuffle(edit @sockets)
+    else => @unplug(other_cord else anywhere)
   }
 }
 

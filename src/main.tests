@@ -637,3 +637,93 @@ test "a split with a caution has to gain enough" with scenarios {
     ),
   ])
 }
+
+test "a cord that's pulled by mistake doesn't lower the count" with scenarios {
+  expect_answers("--follow testdata/plain", [
+    (
+      "A1 3 web, A2 4 db, A3 1 web, A4 1 log, A5 0, A6 0",
+      "move web from A1 (branch B1, L1) to A5 (branch B3, L3): "
+        + "strip A goes from 7/2/0 A to 4/2/3 A",
+    ),
+    (
+      "A1 4 web, A2 4 db, A3 0, A4 1 log, A5 0, A6 0",
+      "move web from A1 (branch B1, L1) to A5 (branch B3, L3): "
+        + "strip A goes from 8/1/0 A to 4/1/4 A. "
+        + "CAUTION: this is its only cord, so it will lose power",
+    ),
+    (
+      "A1 0, A2 4 db, A3 4 web, A4 1 log, A5 0, A6 0",
+      "waiting: web is out of A1: plug it into A5 (branch B3, L3)",
+    ),
+    (
+      "A1 0, A2 4 db, A3 1 web, A4 1 log, A5 0, A6 3 web",
+      "done: web is in A6, not A5; "
+        + "no move: none lowers a strip's highest phase within the rules",
+    ),
+  ])
+}
+
+const only_cord = "CAUTION: this is its only cord, so it will lose power"
+const plug_web = "waiting: web is out of A1: plug it into A5 (branch B3, L3)"
+
+test "of the readings with the most cords, the latest says which outlet is new" with scenarios {
+  expect_answers("--follow testdata/three_on_l2", [
+    (
+      "A1 3 web, A2 4 db, A3 0, A4 1 log, A7 0, A5 0, A6 0",
+      "{move_web} 7/1/0 A to 4/1/3 A. {only_cord}",
+    ),
+    ("A1 3 web, A2 4 db, A3 1 web, A4 1 log, A7 0, A5 0, A6 0", suggested),
+    ("A1 3 web, A2 4 db, A3 0, A4 1 log, A7 1 web, A5 0, A6 0", suggested),
+    (
+      "A1 3 web, A2 4 db, A3 0, A4 1 log, A7 0, A5 0, A6 0",
+      "{move_web} 7/1/0 A to 4/1/3 A. {only_cord}",
+    ),
+    ("A1 0, A2 4 db, A3 0, A4 1 log, A7 4 web, A5 0, A6 0", plug_web),
+    (
+      "A1 0, A2 4 db, A3 0, A4 1 log, A7 1 web, A5 0, A6 3 web",
+      "done: web is in A6, not A5; {none_lowers}",
+    ),
+  ])
+}
+
+test "the current and the spelling are the latest, even if it showed fewer cords" with scenarios {
+  expect_answers("--follow testdata/tight", [
+    ("A1 3 web, A2 4 db, A3 1 web, A4 1 log, A5 0, A6 0", suggested),
+    (
+      "A1 4 Web, A2 4 db, A3 0, A4 1 log, A5 0, A6 0",
+      "{move_web.replace("web", "Web")} 8/1/0 A to 4/1/4 A. {only_cord}",
+    ),
+    (
+      "A1 0, A2 4 db, A3 4 WEB, A4 1 log, A5 0, A6 0.5 fan",
+      "waiting: Web is out of A1: plug it back into A1 (branch B1, L1)",
+    ),
+  ])
+}
+
+test "fresh advice starts the count again, even for the same server" with scenarios {
+  expect_answers("--follow testdata/plain", [
+    ("A1 3 web, A2 4 db, A3 1 web, A4 1 log, A5 0, A6 0", suggested),
+    (
+      "A1 3 web, A2 4 db, A3 0, A4 1 log, A5 0 fan, A6 0",
+      "withdrawn: web from A1 to A5; {move_web.replace("A5", "A6")} 7/1/0 A to 4/1/3 A. {only_cord}",
+    ),
+    (
+      "A1 0, A2 4 db, A3 3 web, A4 1 log, A5 0 fan, A6 0",
+      "done: web is in A3, not A6; {none_lowers}",
+    ),
+  ])
+}
+
+test "a split's cord isn't sent back to the phase of its server's other cord" with scenarios {
+  expect_answers("--follow testdata/plain", [
+    (
+      "A1 1 web, A2 2 web, A3 1 db, A4 1 log, A5 0, A6 0",
+      "{move_web} 3/2/0 A to 2/2/1 A. This splits its cords, which are all on L1",
+    ),
+    ("A1 0, A2 3 web, A3 1 db, A4 1 log, A5 0, A6 0", plug_web),
+    (
+      "A1 0, A2 3 web, A3 1 db, A4 1 log, A5 1 fan, A6 0",
+      "waiting: web is out of A1: neither A5 nor A1 is safe",
+    ),
+  ])
+}

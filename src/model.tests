@@ -166,15 +166,19 @@ pub fn amps_text(milliamps: Int) -> Text {
 // A move, and all the cords of the reading that gave it.
 data Given { cords: List<Cord>, index: Int, to: Outlet }
 
-// An advisor that's run with --follow.
-pub data Follower { least_gain: Int, given: Given? = none }
+// An advisor that's run with --follow. `history` has each giving of its move since it was fresh.
+pub data Follower { least_gain: Int, history: List<Given> = [] }
 
 pub fn Follower.answer(edit self, cords: [Cord], free: [Outlet]) -> Text {
-  last = @given else return @fresh(cords, free)
+  last = @history.last() else return @fresh(cords, free)
   mover = last.cords[last.index]
   (web, from, to) = (mover.server, mover.outlet.name, last.to.name)
-  had = last.cords.filter(each => each.server == web)
-  has = cords.filter(each => each.server.upper_ascii() == web.upper_ascii())
+  has = cords_of(cords, web)
+  var had = List<Cord>()
+  for given in @history {
+    shown = cords_of(given.cords, web)
+    if shown.size >= had.size { had = shown }
+  }
 
   if has.any(each => each.outlet.name == from) {
     return @repeat(cords, free, from, to)
@@ -209,8 +213,16 @@ pub fn Follower.answer(edit self, cords: [Cord], free: [Outlet]) -> Text {
   "waiting: {web} is out of {from}: neither {to} nor {from} is safe{ending}"
 }
 
+fn cords_of(cords: [Cord], server: Str) -> List<Cord> {
+  cords.filter(each => each.server.upper_ascii() == server.upper_ascii())
+}
+
 fn Follower.fresh(edit self, cords: [Cord], free: [Outlet]) -> Text {
-  @given = best_move(cords, free, @least_gain).map(((index, to)) => Given { cords, index, to })
+  @history.clear()
+  if best_move(cords, free, @least_gain) is some((index, to)) {
+    @history.push(Given { cords, index, to })
+  }
+
   advice(cords, free, @least_gain)
 }
 
@@ -226,6 +238,6 @@ fn Follower.repeat(edit self, cords: [Cord], free: [Outlet], from: Str, to: Str)
     return none
   }
 
-  @given = Given { cords, index, to: outlet }
+  @history.push(Given { cords, index, to: outlet })
   line
 }
