@@ -45,9 +45,17 @@ pub fn best_move(judge: Judge, supplies: Supplies, free: [Outlet], least_gain: A
       }
 
       move = Move { cord: index, to: free[at] }
-      is_preferred = prefers(judge, supplies, move)
-      if not is_preferred and not judge.recommends(move, least_gain) { continue }
-      move_rank = rank(judge, supplies, move, is_preferred)
+      is_split = judge.splits(move)
+      is_eligible = if is_split { judge.allows(move) } else { judge.recommends(move, least_gain) }
+      if not is_eligible { continue }
+
+      // Finding the risks visits all of a server's cords, so skip a move that would lose anyway.
+      if best is not none and best_rank <= rank(judge, move, is_split, is_risky: false) { continue }
+      is_risky = not supplies.risks_of_unplugging(judge.hall, cord).is_empty()
+
+      // Only a split with no risk is let off the least gain.
+      if is_risky and not judge.recommends(move, least_gain) { continue }
+      move_rank = rank(judge, move, is_split, is_risky)
       if best is none or move_rank < best_rank {
         best = move
         best_rank = move_rank
@@ -83,23 +91,10 @@ fn targets_by_strip(free: [Outlet]) -> Map<Text, List<Size>> {
   targets
 }
 
-// A split that the rules allow, and that has no risk, comes first however little it gains.
-fn prefers(judge: Judge, supplies: Supplies, move: Move) -> Bool {
-  judge.splits(move)
-    and judge.allows(move)
-    and supplies.risks_of_unplugging(judge.hall, judge.hall.cords[move.cord]).is_empty()
-}
-
-// Lower is better: a preferred split, then a move with no risk, then the busiest strip, then the
+// Lower is better: a split with no risk, then any move with none, then the busiest strip, then the
 // lowest peak, and then the most even phases.
-fn rank(
-  judge: Judge,
-  supplies: Supplies,
-  move: Move,
-  is_preferred: Bool,
-) -> (Bool, Bool, F64, F64, F64) {
-  is_risky = not supplies.risks_of_unplugging(judge.hall, judge.hall.cords[move.cord]).is_empty()
+fn rank(judge: Judge, move: Move, is_split: Bool, is_risky: Bool) -> (Bool, Bool, F64, F64, F64) {
   now = judge.hall.currents(move.to.branch.strip)
   after = rules.currents_after(judge.hall, move)
-  (not is_preferred, is_risky, -now.highest(), after.highest(), -after.lowest())
+  (is_risky or not is_split, is_risky, -now.highest(), after.highest(), -after.lowest())
 }

@@ -59,6 +59,11 @@ with subprocess.Popen([os.environ["PROGRAM"], "hall"], stdin=subprocess.PIPE, st
         assert cords[source][0] == server and target not in cords
         assert feeds[source][0] == feeds[target][0] == strip
 
+        # A third of the servers have both cords on one phase, so every move is a split.
+        left = feeds[source][2]
+        assert [feeds[outlet][2] for outlet, (owner, _) in cords.items() if owner == server] == [left, left]
+        assert line.endswith(". This splits its cords, which are all on %s\n" % left), line
+
         before = phase_loads(strip)
         cords[target] = cords.pop(source)
         after = phase_loads(strip)
@@ -90,3 +95,9 @@ with subprocess.Popen(command, stdin=subprocess.PIPE, stdout=subprocess.PIPE, te
         done, _, move = answer().partition("; ")
         assert done == "done: %s is in %s" % (server, target)
 assert advisor.returncode == 0
+
+# One server has every outlet on L1, so there are 64,000 splits, and none of them gains enough.
+cords = {outlet: ("s", rng.randrange(1, 900)) for outlet, (_, _, phase) in feeds.items() if phase == "L1"}
+command = [os.environ["PROGRAM"], "--least-gain", "5", "hall"]
+line = subprocess.run(command, input=reading(), stdout=subprocess.PIPE, text=True, timeout=15, check=True).stdout
+assert line.endswith(". This splits its cords, which are all on L1\n"), line
