@@ -52,11 +52,13 @@ pub spec fn is_free(layout: Layout, reading: Reading, outlet: Outlet) -> Bool {
 }
 
 // It moves one of these cords by the rules, and shows the strip's true currents before and after.
+// It says that it's a split just if it is one.
 pub spec fn Suggestion.is_right_for(self, cords: [Cord]) -> Bool {
   any at in 0..cords.size {
     move = Move { cord: at, to: @to }
     cords[at] == @cord
       and rules.keeps_rules(cords, move)
+      and @is_split == rules.is_split(cords, move)
       and are_currents_of(@now, cords, @to.branch.strip)
       and are_currents_of(@after, rules.moved(cords, move), @to.branch.strip)
   }
@@ -74,6 +76,8 @@ spec fn are_currents_of(shown: PhaseCurrents, cords: [Cord], strip: Text) -> Boo
     and shown.l2 == F64(phase_load(cords, strip, :l2))
     and shown.l3 == F64(phase_load(cords, strip, :l3))
 }
+
+pub spec fn Suggestion.is_split_with_no_caution(self) -> Bool { @is_split and @risks.is_empty() }
 
 pub spec fn Suggestion.warns_of_power(self) -> Bool {
   @risks.has(:powers_off) or @risks.has(:others_idle)
@@ -102,7 +106,20 @@ pub fn advise(layout: Layout, reading: Reading, least_gain: Amps) -> Advice {
   }
 
   claim if result is :move(suggestion) {
+    suggestion.risks.is_empty() == risks.has_no_risk(cords_of(layout, reading), suggestion.cord)
+  }
+
+  claim if result is :move(suggestion) {
     suggestion.is_worth_making(cords_of(layout, reading), least_gain)
+      or suggestion.is_split_with_no_caution()
+  }
+
+  // No split without a caution is passed by, except for another.
+  claim if matches(layout, reading) {
+    (result is :move(suggestion) and suggestion.is_split_with_no_caution()) or every move: Move {
+      not (search.is_preferred(cords_of(layout, reading), move)
+        and is_free(layout, reading, move.to))
+    }
   }
 
   claim if result is :no_move(_, _) {
@@ -129,6 +146,7 @@ pub data Survey { judge: Judge, supplies: Supplies, free: List<Outlet> }
 
 pub spec fn Survey.is_of(self, layout: Layout, reading: Reading) -> Bool {
   @judge.hall.cords == cords_of(layout, reading)
+    and @supplies.is_of(@judge.hall.cords)
     and every outlet: Outlet { @free.has(outlet) == is_free(layout, reading, outlet) }
 }
 
@@ -206,6 +224,7 @@ proof fn no_outlet_has_two_cords(outlets: [MapEntry<Text, Branch>], reading: Rea
 
 pub fn suggest(found: Survey, least_gain: Amps) -> Advice {
   spec cords = found.judge.hall.cords
+  proved require found.supplies.is_of(cords)
   claim result is :move(_) | :no_move(_, _)
   claim if result is :move(suggestion) {
     suggestion.is_right_for(cords) and found.free.has(suggestion.to)
@@ -215,7 +234,17 @@ pub fn suggest(found: Survey, least_gain: Amps) -> Advice {
     suggestion.warns_of_power() == not risks.has_backup(cords, suggestion.cord)
   }
 
-  claim if result is :move(suggestion) { suggestion.is_worth_making(cords, least_gain) }
+  claim if result is :move(suggestion) {
+    suggestion.risks.is_empty() == risks.has_no_risk(cords, suggestion.cord)
+  }
+
+  claim if result is :move(suggestion) {
+    suggestion.is_worth_making(cords, least_gain) or suggestion.is_split_with_no_caution()
+  }
+
+  claim (result is :move(suggestion) and suggestion.is_split_with_no_caution())
+    or every cord in 0..cords.size { search.has_no_preferred_move(cords, cord, found.free) }
+
   claim if result is :no_move(overloaded, _) { overloaded == found.judge.overloaded }
   claim if result is :no_move(_, _) {
     every cord in 0..cords.size { search.has_no_move(cords, cord, found.free, least_gain) }
@@ -229,9 +258,11 @@ pub fn suggest(found: Survey, least_gain: Amps) -> Advice {
 
 pub fn Suggestion.of(found: Survey, move: Move) -> Suggestion {
   spec cords = found.judge.hall.cords
-  proved require rules.keeps_rules(cords, move)
+  proved require found.supplies.is_of(cords), rules.keeps_rules(cords, move)
   claim result.cord == cords[move.cord] and result.to == move.to and result.is_right_for(cords)
   claim result.warns_of_power() == not risks.has_backup(cords, result.cord)
+  claim result.risks.is_empty() == risks.has_no_risk(cords, result.cord)
+  claim result.is_split == rules.is_split(cords, move)
 
   hall = found.judge.hall
   cord = hall.cords[move.cord]
@@ -322,6 +353,55 @@ pub proof fn no_server_doubles_up(
 
     // The server has none on the new phase, so the two differ.
     prove wiring.cords_on(cords, server, suggestion.to.branch.phase) == 0
+  }
+}
+
+// The reading gives this cord's server another outlet, and the map has none of them on another
+// phase.
+spec fn shares_its_only_phase(layout: Layout, reading: Reading, cord: Cord) -> Bool {
+  has_other_cord(reading, cord) and every outlet, usage in reading {
+    if usage is :powers(server, _) and server == cord.server {
+      layout.get(outlet)?.phase == cord.outlet.branch.phase
+    }
+  }
+}
+
+spec fn has_other_cord(reading: Reading, cord: Cord) -> Bool {
+  any outlet, usage in reading {
+    outlet != cord.outlet.name and usage is :powers(server, _) and server == cord.server
+  }
+}
+
+pub proof fn a_move_says_whether_it_splits(
+  layout: Layout,
+  reading: Reading,
+  suggestion: Suggestion,
+) {
+  require matches(layout, reading), suggestion.is_right_for(cords_of(layout, reading))
+
+  spec cord = suggestion.cord
+  claim suggestion.is_split == shares_its_only_phase(layout, reading, cord)
+  claim suggestion.to.branch.phase != cord.outlet.branch.phase
+
+  cords = cords_of(layout, reading)
+  prove suggestion.to.branch.phase != cord.outlet.branch.phase
+  prove suggestion.is_split == wiring.are_all_on(cords, cord.server, cord.outlet.branch.phase)
+  other_cord_is_in_the_reading(layout, reading, cord)
+}
+
+proof fn other_cord_is_in_the_reading(layout: Layout, reading: Reading, cord: Cord) {
+  require matches(layout, reading), cords_of(layout, reading).has(cord)
+
+  spec cords = cords_of(layout, reading)
+  claim (cords.count(each => each.server == cord.server) >= 2) == has_other_cord(reading, cord)
+
+  no_outlet_has_two_cords(layout.entry_list(), reading, cord.outlet.name)
+  if cords.find(cord) is some(at) {
+    others = cords.without(at)
+    prove others.count(other => other.outlet.name == cord.outlet.name) == 0
+    prove (cords.count(each => each.server == cord.server) >= 2)
+      == any other in others { other.server == cord.server }
+    prove every other in others { other.outlet.name != cord.outlet.name and cords.has(other) }
   }
 }
 

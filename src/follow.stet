@@ -5,6 +5,7 @@ import ./phases { Amps }
 import ./readings { Reading, Usage }
 import ./rules { Move }
 import ./wiring { Branch, Cord, Outlet, Wiring, branch_load }
+import ./risks
 
 // The move as it was last suggested. Of the readings that have given it since it was fresh advice,
 // `fullest` is the latest of those that showed its server with the most cords.
@@ -89,6 +90,7 @@ pub fn reply(layout: Layout, reading: Reading, least_gain: Amps, memory: Memory?
       and again.is_right_for(cords_of(layout, reading))
       and advice.is_free(layout, reading, again.to)
       and again.warns_of_power() == not advice.has_other_power(reading, again.cord)
+      and again.risks.is_empty() == risks.has_no_risk(cords_of(layout, reading), again.cord)
   }
 
   // `waiting` has no advice in it, so no move is suggested while the cord is out.
@@ -214,6 +216,8 @@ fn safe_outlet(layout: Layout, reading: Reading, hall: Wiring, was: Outlet, cord
 }
 
 fn repeat_or_withdraw(found: Survey, least_gain: Amps, last: Suggestion) -> Reply {
+  proved require found.supplies.is_of(found.judge.hall.cords)
+
   fresh = advice.suggest(found, least_gain)
   again = judge_again(found, last) else return :withdrawn(last, fresh)
   if not again.risks.is_empty() and fresh is :move(other) and other.risks.is_empty() {
@@ -226,6 +230,8 @@ fn repeat_or_withdraw(found: Survey, least_gain: Amps, last: Suggestion) -> Repl
 // The move between the same two outlets, if the rules still allow it. Only the outlets' names are
 // taken from the last one, since the map may have changed.
 fn judge_again(found: Survey, last: Suggestion) -> Suggestion? {
+  proved require found.supplies.is_of(found.judge.hall.cords)
+
   move = Move {
     cord: try found.judge.hall.cords.find_where(cord => cord.outlet.name == last.cord.outlet.name),
     to: try found.free.first_where(outlet => outlet.name == last.to.name),

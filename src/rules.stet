@@ -50,6 +50,13 @@ pub spec fn is_worth_making(cords: [Cord], move: Move, least_gain: Amps) -> Bool
       or any branch: Branch { branch_load(cords, branch) > branch.rating.units })
 }
 
+// Its server's cords are all on one phase, and it takes one of them to another.
+pub spec fn is_split(cords: [Cord], move: Move) -> Bool {
+  if move.cord >= cords.size { return false }
+  from = cords[move.cord].outlet.branch.phase
+  wiring.are_all_on(cords, cords[move.cord].server, from) and move.to.branch.phase != from
+}
+
 // Judges moves in one wiring, each in a few lookups.
 pub type Judge { pub readonly hall: Wiring, pub readonly overloaded: List<Branch> }
   claim every branch: Branch {
@@ -88,6 +95,7 @@ pub fn Judge.recommends(self, move: Move, least_gain: Amps) -> Bool {
 // Whether the move would split its server's cords, allowed or not.
 pub fn Judge.splits(self, move: Move) -> Bool {
   require move.cord < @hall.cords.size
+  claim result == is_split(@hall.cords, move)
 
   cord = @hall.cords[move.cord]
   from = cord.outlet.branch.phase
@@ -224,6 +232,16 @@ spec fn survives_any_failure(cords: [Cord], server: Text) -> Bool {
 pub proof fn no_server_loses_its_protection(cords: [Cord], move: Move, server: Text) {
   require keeps_rules(cords, move), survives_any_failure(cords, server)
   claim survives_any_failure(moved(cords, move), server)
+}
+
+// The splits are just the moves that protect a server which one phase could have taken down.
+pub proof fn a_split_protects_its_server(cords: [Cord], move: Move) {
+  require keeps_rules(cords, move)
+
+  spec server = cords[move.cord].server
+  claim is_split(cords, move)
+    == (not survives_any_failure(cords, server)
+      and survives_any_failure(moved(cords, move), server))
 }
 
 pub proof fn no_strip_is_worse_off(cords: [Cord], move: Move, strip: Text) {

@@ -1,4 +1,4 @@
-// Picks the best of the moves that the rules allow, and that are worth making or are safe splits.
+// Picks the best of the moves that the rules allow, and that are worth making or are preferred.
 import ./phases { Amps }
 import ./risks { Supplies }
 import ./rules { Judge, Move }
@@ -11,36 +11,65 @@ pub spec fn has_no_move(cords: [Cord], cord: Size, free: [Outlet], least_gain: A
   }
 }
 
+// It's a split that the rules allow, and that has no risk.
+pub spec fn is_preferred(cords: [Cord], move: Move) -> Bool {
+  rules.keeps_rules(cords, move)
+    and rules.is_split(cords, move)
+    and risks.has_no_risk(cords, cords[move.cord])
+}
+
+pub spec fn has_no_preferred_move(cords: [Cord], cord: Size, free: [Outlet]) -> Bool {
+  every to in free { not is_preferred(cords, Move { cord, to }) }
+}
+
 pub fn best_move(judge: Judge, supplies: Supplies, free: [Outlet], least_gain: Amps) -> Move? {
+  spec cords = judge.hall.cords
+  proved require supplies.is_of(cords)
   claim if result is some(move) {
-    rules.is_worth_making(judge.hall.cords, move, least_gain) and free.has(move.to)
+    (rules.is_worth_making(cords, move, least_gain) or is_preferred(cords, move))
+      and free.has(move.to)
   }
 
+  claim (result is some(move) and is_preferred(cords, move))
+    or every cord in 0..cords.size { has_no_preferred_move(cords, cord, free) }
+
   claim if result is none {
-    every cord in 0..judge.hall.cords.size { has_no_move(judge.hall.cords, cord, free, least_gain) }
+    every cord in 0..cords.size { has_no_move(cords, cord, free, least_gain) }
   }
 
   targets = targets_by_strip(free)
-  var best: Move? = none, best_rank = (false, false, 0.0, 0.0, 0.0)
+  var best: Move? = none, best_rank = (true, true, 0.0, 0.0, 0.0)
   for index, cord in judge.hall.cords {
     invariant if best is none {
-      every done in 0..index { has_no_move(judge.hall.cords, done, free, least_gain) }
+      every done in 0..index { has_no_move(cords, done, free, least_gain) }
+    }
+
+    invariant (not best_rank.0) == (best is some(move) and is_preferred(cords, move))
+    invariant if best_rank.0 {
+      every done in 0..index { has_no_preferred_move(cords, done, free) }
     }
 
     outlets = targets.get(cord.outlet.branch.strip) else continue
     for tried, at in outlets {
       invariant if best is none {
-        every done in 0..index { has_no_move(judge.hall.cords, done, free, least_gain) }
+        every done in 0..index { has_no_move(cords, done, free, least_gain) }
       }
 
       invariant if best is none {
         every done in outlets[..tried] {
           done < free.size
-            and not rules.is_worth_making(
-              judge.hall.cords,
-              Move { cord: index, to: free[done] },
-              least_gain,
-            )
+            and not rules.is_worth_making(cords, Move { cord: index, to: free[done] }, least_gain)
+        }
+      }
+
+      invariant (not best_rank.0) == (best is some(move) and is_preferred(cords, move))
+      invariant if best_rank.0 {
+        every done in 0..index { has_no_preferred_move(cords, done, free) }
+      }
+
+      invariant if best_rank.0 {
+        every done in outlets[..tried] {
+          done < free.size and not is_preferred(cords, Move { cord: index, to: free[done] })
         }
       }
 
@@ -63,12 +92,12 @@ pub fn best_move(judge: Judge, supplies: Supplies, free: [Outlet], least_gain: A
     }
 
     prove every to in free {
-      if best is none {
-        not rules.is_worth_making(judge.hall.cords, Move { cord: index, to }, least_gain)
-      }
+      (if best is none {
+        not rules.is_worth_making(cords, Move { cord: index, to }, least_gain)
+      }) and (if best_rank.0 { not is_preferred(cords, Move { cord: index, to }) })
     } by {
       if outlets.first_where(at => at < free.size and free[at].branch == to.branch) is some(at) {
-        rules.only_the_branch_matters(judge.hall.cords, index, free[at], to, least_gain)
+        rules.only_the_branch_matters(cords, index, free[at], to, least_gain)
       }
     }
   }

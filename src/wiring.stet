@@ -56,6 +56,13 @@ pub spec fn cords_on(cords: [Cord], server: Text, phase: Phase) -> Int {
   cords.count(cord => cord.server == server and cord.outlet.branch.phase == phase)
 }
 
+// The server has two or more cords, and all of them are on this phase.
+pub spec fn are_all_on(cords: [Cord], server: Text, phase: Phase) -> Bool {
+  cords.count(cord => cord.server == server) >= 2 and every cord in cords {
+    if cord.server == server { cord.outlet.branch.phase == phase }
+  }
+}
+
 pub fn Wiring.new() -> Wiring { Wiring {} }
 
 pub fn Wiring.plug(edit self, cord: Cord) {
@@ -105,8 +112,9 @@ pub fn Wiring.has_cord_on(self, server: Text, phase: Phase) -> Bool {
   (@by_server.get((server, phase)) else 0) > 0
 }
 
-// The server has two or more cords, and all of them are on this phase.
 pub fn Wiring.has_all_cords_on(self, server: Text, phase: Phase) -> Bool {
+  claim result == are_all_on(@cords, server, phase)
+
   (@by_server.get((server, phase)) else 0) >= 2
     and Phase.all.all(other => other == phase or not @has_cord_on(server, other))
 }
