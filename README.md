@@ -11,6 +11,8 @@ Building needs Python 3.11 or later and a C compiler. Keep the folder main.forei
 
 The currents are those of L1/L2/L3. For live use, pipe the meter's feed in. Each reading gets one line, which replaces all earlier advice. A line ends in a CAUTION if the cord is its server's only one, or if all of its other cords draw exactly 0 A, since their supplies may be dead. It also gets one, after that, if unplugging the cord might overload the branch of another of the server's cords.
 
+**Splits.** A server with two or more cords, all on one phase, goes down if that phase fails. A split moves one of them to another phase. Every cord counts, on any strip, idle or not. A split with no caution comes ahead of any other move, and one with a caution gets no preference. Like any move, a split has to lower its strip's highest phase and leave every branch within its rating, so some such servers are never split. Its line has `. This splits its cords, which are all on L1` after the currents and before any caution, naming the phase that the cord leaves.
+
 **The map** is outlets.map, in the folder that you name. It has a line for each branch. An outlet's name is unique in the file. You can edit or replace it while the advisor runs, and each reading is judged by the map as it stands at that reading's `end`. While the file is missing or has a mistake, there's no advice.
 
     # strip  branch  phase  breaker (A)  outlets
@@ -25,13 +27,13 @@ A bad reading or an unavailable map gets `no advice` and the reason, and the adv
 ## Options
 These work alone or together.
 
-**`--least-gain AMPS`** skips moves that lower the higher of their two phases by less than AMPS, unless some branch is over its rating. AMPS is written as in the feed, and 0 changes nothing. If no move is left, the line is like `no move: none gains 0.5 A within the rules`.
+**`--least-gain AMPS`** skips moves that lower the higher of their two phases by less than AMPS, unless some branch is over its rating. It never skips a split with no caution. AMPS is written as in the feed, and 0 changes nothing. If no move is left, the line is like `no move: none gains 0.5 A within the rules`.
 
-**`--follow`** sees each move through before it suggests another. It remembers the last move and the latest reading that gave it. Below, that's web from A1 to A5, and fresh advice is what the reading would get without this option. The first row that fits decides.
+**`--follow`** sees each move through before it suggests another. It remembers the last move, with the current, the spelling and the map of the latest reading that gave it. Below, that's web from A1 to A5, and fresh advice is what the reading would get without this option. "Before" is the reading that showed web with the most cords, of those that have given the move since it was fresh advice, and the latest of them in a tie. The first row that fits decides.
 
 | The reading shows | The line |
 |-|-|
-| web still in A1 | The same move, with this reading's currents and cautions, however little it gains. But if it's no longer allowed, or has a caution while the fresh advice is a move with none, `withdrawn: web from A1 to A5; ` and the fresh advice. |
+| web still in A1 | The same move, with this reading's currents and cautions, and called a split if it now is one, however little it gains. But if it's no longer allowed, or has a caution while the fresh advice is a move with none, `withdrawn: web from A1 to A5; ` and the fresh advice. |
 | web in A5, or with as many cords as before or more | `done: web is in A5; ` or `done: web is in A4, not A5; `, and the fresh advice. But if that outlet's phase has another of web's cords, `stop: web in A4 shares L2 with another of its cords`, and the move is kept. |
 | the cord out | `waiting: web is out of A1: `, and then `plug it into A5 (branch B3, L3)` if A5 is safe, `plug it back into A1 (branch B1, L1)` if only A1 is, or `neither A5 nor A1 is safe`. |
 
@@ -45,8 +47,11 @@ An outlet is safe if it's free, the map still has it on the same strip and phase
 - It never puts a cord on a phase that another cord of its server is on. A server that could survive the loss of any one phase still can.
 - After it, no branch is over its breaker rating.
 - It has a caution about losing power if and only if the reading shows no other cord of its server drawing current.
+- It has no caution at all if and only if such a cord draws current, and every other branch that feeds its server has room for the moved cord's current.
+- It's marked as a split if and only if its server has two or more cords, all on one phase. Those are just the moves that let a server survive the loss of any one phase when it couldn't before.
 - The currents that are worked out for it are the strip's, before and after the move.
-- Unless it's a repeat, it gains at least `--least-gain`, or else some branch is over its rating. At 0, every allowed move gains enough.
+- Unless it's a repeat or a split with no caution, it gains at least `--least-gain`, or else some branch is over its rating. At 0, every allowed move gains enough.
+- If these rules allow a split with no caution, then fresh advice is such a split, whatever `--least-gain` says.
 - The advice is `no move` only if these rules allow none, and it then lists exactly the branches that are over their ratings.
 - Without `--follow`, the advice is a move or `no move` if and only if asking for the layout succeeded, no line of the reading was refused, and the reading names just the map's outlets. The layout is what the library answered for that same reading.
 - No move comes from a reading or a layout that spells a server, a strip or a branch with different capitals, from A to Z.
@@ -55,11 +60,11 @@ An outlet is safe if it's free, the map still has it on the same strip and phase
 
 **Proved for `--follow`,** whatever is remembered, and however the map has changed since:
 - A repeated move has the same server and outlets, and keeps the rules above on the reading and the map that it's repeated for. All other advice is what the reading would get without the option.
-- A reading that can be judged gets `waiting`, which suggests no move, if and only if the server is in neither outlet and has fewer cords than in the remembered reading.
+- A reading that can be judged gets `waiting`, which suggests no move, if and only if the server is in neither outlet and has fewer cords than in the reading that's remembered as "before".
 - That line sends the cord to its new outlet if that's safe, back if only the old one is, and otherwise nowhere.
 - `done` and `stop` name an outlet that has the server. It's `stop` if and only if another of the server's cords is on that phase.
 - `waiting` and `stop` list exactly the branches that are over their ratings.
-- A move that's printed is remembered with its reading, `no move` leaves nothing remembered, and any other line changes nothing. Without the option, no reading changes what's remembered.
+- A move that's printed is remembered. Its reading becomes "before", unless it's a repeat that shows the server with fewer cords, which keeps the earlier one. `no move` leaves nothing remembered, and any other line changes nothing. Without the option, no reading changes what's remembered.
 
 **Where the proofs stop.** They begin at the library's answer and at each line that the parser is given, and end before the advice is put into words. They don't show that the advisor never crashes. They take the library's word for the wiring, and the feed's for which cord is whose.
 
@@ -69,7 +74,7 @@ An outlet is safe if it's free, the map still has it on the same strip and phase
 - The Python library: reading the map file, and refusing one that lists an outlet or a branch twice, or spells a name in two ways.
 - That a valid line of the feed is accepted, that its amps are read as the right number, which bad line and mistake are named, and that the main loop hands on every line and every reading, with the options and what's remembered.
 - That a server, a strip or a branch is refused if its name has a character that can't be seen.
-- That the move is the best of those allowed, which of the two cautions about losing power it gets, the caution about a rating, and the wording of each line, including how its numbers are written. Whole lines of advice are compared with a slow model's, on random halls.
+- Which of several splits is best, or of several other moves, which of the two cautions about losing power a move gets, the caution about a rating when it also has one of those, and which branch that names. Also the wording of each line, including how its numbers are written, and that a move marked as a split gets the sentence about it, with the right phase. Whole lines of advice are compared with a slow model's, on random halls.
 - With `--follow`, the choice between repeating a move and withdrawing it, and which outlet `done` or `stop` names. Whole lines are compared with a slow model's, in random sessions that fumble moves and edit the map. A script also edits the real map while a move is being followed.
 - That the library's answer comes from the file as it stands. A script edits the map in five ways during a run, and compares each answer with a new advisor's.
 - That a working library counts as available, that a crash, a hang or a bad map file doesn't, and the reload afterward. Scripts kill the real library, and make it hang.

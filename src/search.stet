@@ -38,6 +38,8 @@ pub fn best_move(judge: Judge, supplies: Supplies, free: [Outlet], least_gain: A
   }
 
   targets = targets_by_strip(free)
+
+  // The rank's first part stays true until a preferred move is found.
   var best: Move? = none, best_rank = (true, true, 0.0, 0.0, 0.0)
   for index, cord in judge.hall.cords {
     invariant if best is none {
