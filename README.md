@@ -40,42 +40,49 @@ These work alone or together.
 An outlet is safe if it's free, the map still has it on the same strip and phase, none of web's cords is on that phase, and its branch has room for the cord's remembered current. A `waiting` or `stop` line ends by naming any branches that are over their ratings. Between readings, a server is the same whatever its capitals from A to Z. `no advice` forgets nothing, but a restart gives up the move.
 
 ## How sure it is
-**Proved,** for any answer from the library and any reading, counting every cord in it, idle or not, and with no rounding:
+**Proved,** for any reading and any map that the library reports, counting every cord, idle or not, and with no rounding:
 - A suggested move takes a cord from where the reading shows it to an outlet of the same strip that the reading shows as free.
 - It strictly lowers that strip's highest phase current, and raises no other strip's.
 - It leaves each strip's total current the same.
-- It never puts a cord on a phase that another cord of its server is on. A server that could survive the loss of any one phase still can.
+- It never puts a cord on a phase that another cord of its server is on. A server with cords on two or more phases still has them afterward.
 - After it, no branch is over its breaker rating.
 - It has a caution about losing power if and only if the reading shows no other cord of its server drawing current.
-- It has no caution at all if and only if such a cord draws current, and every other branch that feeds its server has room for the moved cord's current.
-- It's marked as a split if and only if its server has two or more cords, all on one phase. Those are just the moves that let a server survive the loss of any one phase when it couldn't before.
+- It has no caution at all if and only if another cord of its server draws current, and every other branch that feeds the server has room for the moved cord's current.
+- It's marked as a split if and only if its server has two or more cords, all on one phase. A split leaves them on two phases.
 - The currents that are worked out for it are the strip's, before and after the move.
-- Unless it's a repeat or a split with no caution, it gains at least `--least-gain`, or else some branch is over its rating. At 0, every allowed move gains enough.
+- It gains at least `--least-gain`, unless it's a repeat, it's a split with no caution, or some branch is over its rating. At 0, every allowed move gains enough.
 - If these rules allow a split with no caution, then fresh advice is such a split, whatever `--least-gain` says.
 - The advice is `no move` only if these rules allow none, and it then lists exactly the branches that are over their ratings.
-- Without `--follow`, the advice is a move or `no move` if and only if asking for the layout succeeded, no line of the reading was refused, and the reading names just the map's outlets. The layout is what the library answered for that same reading.
-- No move comes from a reading or a layout that spells a server, a strip or a branch with different capitals, from A to Z.
+- The library is asked for the map at every reading. The reading is judged if and only if that gives a usable map, none of its lines was refused, and it names just the map's outlets. Otherwise it gets `no advice`.
+- No move comes from a reading or a map that spells a server, a strip or a branch with different capitals, from A to Z.
 - A reading holds what its lines said. None is dropped, overwritten or carried over to the next, and an outlet is free only if its line names no server.
-- Apart from `--help`, all that goes to standard output is that advice, or one of the lines below, put into words.
+- Apart from `--help`, all that goes to standard output is each reading's line.
 
 **Proved for `--follow`,** whatever is remembered, and however the map has changed since:
-- A repeated move has the same server and outlets, and keeps the rules above on the reading and the map that it's repeated for. All other advice is what the reading would get without the option.
-- A reading that can be judged gets `waiting`, which suggests no move, if and only if the server is in neither outlet and has fewer cords than in the reading that's remembered as "before".
+- A repeated move has the same server and outlets, and keeps the rules above on the reading and the map that it's repeated for. Any other move, or `no move`, is what the reading would get without the option.
+- A reading that's judged gets `waiting`, which suggests no move, if and only if the server is in neither of the move's outlets and has fewer cords than before.
 - That line sends the cord to its new outlet if that's safe, back if only the old one is, and otherwise nowhere.
-- `done` and `stop` name an outlet that has the server. It's `stop` if and only if another of the server's cords is on that phase.
+- `done` names an outlet that has the server, on a phase with none of its other cords. `stop` names one on a phase that has another. That a plugged-in cord gets one of these lines is only tested.
 - `waiting` and `stop` list exactly the branches that are over their ratings.
-- A move that's printed is remembered. Its reading becomes "before", unless it's a repeat that shows the server with fewer cords, which keeps the earlier one. `no move` leaves nothing remembered, and any other line changes nothing. Without the option, no reading changes what's remembered.
+- The move to remember is the last one printed, and there's none after `no move`. Its reading becomes "before", unless it's a repeat that shows the server with fewer cords. That this is kept from one reading to the next is only tested.
 
-**Where the proofs stop.** They begin at the library's answer and at each line that the parser is given, and end before the advice is put into words. They don't show that the advisor never crashes. They take the library's word for the wiring, and the feed's for which cord is whose.
+**Where the proofs stop.**
+- They take the library's word for the wiring and the feed's for which cord is whose, and assume that a cord draws the same current after it's moved.
+- They don't show that a server stays up when a phase fails. Its other cord's supply may be dead, or that cord's breaker may have no room for the extra load.
+- They end before the advice is put into words, and don't show that the advisor never crashes.
 
 **Checked on every answer from the library:** each outlet's phase is L1, L2 or L3, each rating is 0 to 1000 A with at most three decimals, a branch's outlets all have the same phase and rating, and each strip and branch has one spelling. Otherwise the map counts as unavailable. Tests try each check with doctored answers.
 
 **Only tested:**
 - The Python library: reading the map file, and refusing one that lists an outlet or a branch twice, or spells a name in two ways.
-- That a valid line of the feed is accepted, that its amps are read as the right number, which bad line and mistake are named, and that the main loop hands on every line and every reading, with the options and what's remembered.
+- That a valid line of the feed is accepted, that its amps are read as the right number, and which bad line and mistake are named.
+- That the options are read as they were typed, and that no line or reading of the feed is skipped.
 - That a server, a strip or a branch is refused if its name has a character that can't be seen.
-- Which of several splits is best, or of several other moves, which of the two cautions about losing power a move gets, the caution about a rating when it also has one of those, and which branch that names. Also the wording of each line, including how its numbers are written, and that a move marked as a split gets the sentence about it, with the right phase. Whole lines of advice are compared with a slow model's, on random halls.
-- With `--follow`, the choice between repeating a move and withdrawing it, and which outlet `done` or `stop` names. Whole lines are compared with a slow model's, in random sessions that fumble moves and edit the map. A script also edits the real map while a move is being followed.
+- The rest of each line of advice. Whole lines are compared with a slow model's, on random halls, which checks:
+  - which of several splits or other moves is best, including that a move with no caution comes before one with a caution
+  - which of the two cautions about losing power a move gets, whether it also gets the one about a rating, and which branch that one names
+  - the wording, including the numbers, the cautions, and the sentence about a split with its phase
+- With `--follow`, whether a move is repeated, withdrawn or treated as plugged in, and which outlet `done` or `stop` names. Whole lines are compared with a slow model's, in random sessions that fumble moves and edit the map. A script also edits the real map while a move is being followed.
 - That the library's answer comes from the file as it stands. A script edits the map in five ways during a run, and compares each answer with a new advisor's.
 - That a working library counts as available, that a crash, a hang or a bad map file doesn't, and the reload afterward. Scripts kill the real library, and make it hang.
 
