@@ -107,6 +107,7 @@ fn expect_same_as_model(edit rng: random.Rng) -> List<Text> {
   least_gain: Amps = if rng.below(2) == 0 { 0 } else { draw_amps(edit rng, 0, 3) }
   var hall = draw_hall(edit rng), memory: Memory? = none, lines = List<Text>()
   var follower = model.Follower { least_gain: least_gain.units }
+  var withdrawn: Suggestion? = none
   for _ in 0..20 {
     var view = hall.view(edit rng)
     expected = if rng.below(10) == 0 {
@@ -121,7 +122,15 @@ fn expect_same_as_model(edit rng: random.Rng) -> List<Text> {
     remember(edit memory, given, view.reading)
     expect given.describe() == expected
     lines.push(expected)
-    for _ in 0..rng.below(4) { hall.change(edit rng, memory?.move) }
+
+    // The technician may not have noticed that a move was withdrawn.
+    if given is :withdrawn(move, _) { withdrawn = move }
+    for _ in 0..rng.below(4) {
+      hall.change(
+        edit rng,
+        if rng.below(3) == 0 { withdrawn else memory?.move } else { memory?.move },
+      )
+    }
   }
 
   lines
@@ -151,5 +160,16 @@ test "the drawn sessions reach every kind of line" {
     ("waiting", "OVER"),
   ] {
     expect lines.count(line => line.starts_with(start) and line.contains(part)) >= 20
+  }
+
+  // A withdrawn move's cord is pulled, both with and without another move in hand.
+  for fresh in ["; move", "; no move"] {
+    var count = 0
+    for at, line in lines[..lines.size - 1] {
+      ["withdrawn:", _, "from", outlet, ..] = line.words().list() else continue
+      if line.contains(fresh) and lines[at + 1].contains(" is out of {outlet}:") { count += 1 }
+    }
+
+    expect count >= 20
   }
 }

@@ -166,10 +166,33 @@ pub fn amps_text(milliamps: Int) -> Text {
 // A move, and all the cords of the reading that gave it.
 data Given { cords: List<Cord>, index: Int, to: Outlet }
 
-// An advisor that's run with --follow. `history` has each giving of its move since it was fresh.
-pub data Follower { least_gain: Int, history: List<Given> = [] }
+// An advisor that's run with --follow. `history` has each giving of its move since it was fresh,
+// and `watched` has the same for the latest move that was withdrawn.
+pub data Follower { least_gain: Int, history: List<Given> = [], watched: List<Given> = [] }
 
 pub fn Follower.answer(edit self, cords: [Cord], free: [Outlet]) -> Text {
+  before = copy @history
+  line = @see_through(cords, free)
+  if line.starts_with("waiting") or line.starts_with("stop") { return line }
+
+  var watcher = Follower { least_gain: @least_gain, history: @watched }
+  watchers_line = watcher.see_through(cords, free)
+  if watchers_line.starts_with("waiting") {
+    self = watcher
+    return watchers_line
+  }
+
+  if line.starts_with("withdrawn") { @watched = before }
+  some(last) = @watched.last() else return line
+  if line.starts_with("done") or line.contains(" from {last.cords[last.index].outlet.name} (") {
+    @watched.clear()
+  }
+
+  line
+}
+
+// The line for the move in hand.
+fn Follower.see_through(edit self, cords: [Cord], free: [Outlet]) -> Text {
   last = @history.last() else return @fresh(cords, free)
   mover = last.cords[last.index]
   (web, from, to) = (mover.server, mover.outlet.name, last.to.name)
