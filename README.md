@@ -39,6 +39,10 @@ These work alone or together.
 
 An outlet is safe if it's free, the map still has it on the same strip and phase, none of web's cords is on that phase, and its branch has room for the cord's remembered current. A `waiting` or `stop` line ends by naming any branches that are over their ratings. Between readings, a server is the same whatever its capitals from A to Z. `no advice` forgets nothing, but a restart gives up the move.
 
+**A withdrawn move is watched,** as it was remembered, in case its cord is pulled all the same. If a reading shows that cord out, the move replaces any move in hand, and gets `waiting`. But `no advice`, or `waiting` or `stop` for the move in hand, comes first, and the watch goes on. It ends when the move is taken up like that, or a line says `done` or suggests a move from the same outlet.
+
+Only the latest withdrawn move is watched, and a move in hand that it replaces is forgotten. So nothing is said if the cord of an older move is pulled, or one whose watch has ended, or if a watched cord is plugged in elsewhere before any reading shows it out. A watch has no time limit, and can't tell why a cord has gone, so taking its server away gets `waiting` until a restart.
+
 ## How sure it is
 **Proved,** for any reading and any map that the library reports, counting every cord, idle or not, and with no rounding:
 - A suggested move takes a cord from where the reading shows it to an outlet of the same strip that the reading shows as free.

@@ -1,4 +1,4 @@
-// Sees the last suggested move through, from one reading to the next.
+// Sees the last suggested move through, from one reading to the next, and watches a withdrawn one.
 import ./advice { Advice, Suggestion, Survey, cords_of }
 import ./outlet_map { Layout }
 import ./phases { Amps }
@@ -9,7 +9,10 @@ import ./risks
 
 // The move as it was last suggested. Of the readings that have given it since it was fresh advice,
 // `fullest` is the latest of those that showed its server with the most cords.
-pub data Memory { move: Suggestion, fullest: Reading }
+pub data Followed { move: Suggestion, fullest: Reading }
+
+// `watched` is the latest move that was withdrawn, since its cord may be pulled all the same.
+pub data Memory { in_hand: Followed? = none, watched: Followed? = none }
 
 // The Suggestion in a case is the remembered one.
 pub type Reply =
@@ -31,11 +34,15 @@ spec fn cords_shown(reading: Reading, server: Text) -> Int {
 }
 
 // The server is in neither of the move's outlets, and has fewer cords than it had.
-spec fn is_out(reading: Reading, last: Memory) -> Bool {
+spec fn is_out(reading: Reading, last: Followed) -> Bool {
   server = last.move.cord.server
   not is_in(reading, server, last.move.cord.outlet.name)
     and not is_in(reading, server, last.move.to.name)
     and cords_shown(reading, server) < cords_shown(last.fullest, server)
+}
+
+spec fn is_out_of(reading: Reading, followed: Followed?) -> Bool {
+  followed is some(last) and is_out(reading, last)
 }
 
 // No outlet on this one's phase, on any strip, has the server, unless it's this one.
@@ -71,11 +78,39 @@ spec fn on_map(layout: Layout, name: Text) -> Outlet? {
   layout.get(name).map(branch => Outlet { name, branch })
 }
 
-pub fn reply(layout: Layout, reading: Reading, least_gain: Amps, memory: Memory?) -> Reply {
+pub fn reply(layout: Layout, reading: Reading, least_gain: Amps, memory: Memory) -> Reply {
+  proved require outlet_map.has_one_spelling(layout), readings.has_one_spelling(reading)
+
+  // No move is suggested while either cord is out.
+  claim if is_out_of(reading, memory.in_hand) or is_out_of(reading, memory.watched) {
+    result.advice() is not some(:move(_))
+  }
+
+  // The watched move only takes over if its cord is out, and nothing else comes first.
+  claim identical(result, {
+    given = see_through(layout, reading, least_gain, memory.in_hand)
+    comes_first = not advice.matches(layout, reading) or given is :waiting(_, _, _) | :stop(_, _, _)
+    if is_out_of(reading, memory.watched) and not comes_first {
+      see_through(layout, reading, least_gain, memory.watched)
+    } else {
+      given
+    }
+  })
+
+  given = see_through(layout, reading, least_gain, memory.in_hand)
+  if given.advice() is some(:move(_) | :no_move(_, _)) and has_cord_out(reading, memory.watched) {
+    return see_through(layout, reading, least_gain, memory.watched)
+  }
+
+  given
+}
+
+// The reply if this were the only move to follow.
+fn see_through(layout: Layout, reading: Reading, least_gain: Amps, followed: Followed?) -> Reply {
   proved require outlet_map.has_one_spelling(layout), readings.has_one_spelling(reading)
 
   // All advice that isn't a repeat is what the reading would get without `--follow`.
-  claim if memory is none or not advice.matches(layout, reading) {
+  claim if followed is none or not advice.matches(layout, reading) {
     result is :plain(given) and identical(given, advice.advise(layout, reading, least_gain))
   }
 
@@ -84,7 +119,7 @@ pub fn reply(layout: Layout, reading: Reading, least_gain: Amps, memory: Memory?
   }
 
   // A repeat is the same move, and keeps all the rules on this reading and this map.
-  claim if memory is some(last) and advice.matches(layout, reading) and result is :plain(given) {
+  claim if followed is some(last) and advice.matches(layout, reading) and result is :plain(given) {
     given is :move(again)
       and is_same_move(again, last.move)
       and again.is_right_for(cords_of(layout, reading))
@@ -94,12 +129,12 @@ pub fn reply(layout: Layout, reading: Reading, least_gain: Amps, memory: Memory?
   }
 
   // `waiting` has no advice in it, so no move is suggested while the cord is out.
-  claim if memory is some(last) and advice.matches(layout, reading) {
+  claim if followed is some(last) and advice.matches(layout, reading) {
     (result is :waiting(_, _, _)) == is_out(reading, last)
   }
 
   claim if result is :waiting(move, safe, _) {
-    memory is some(last)
+    followed is some(last)
       and identical(last.move, move)
       and safe
         == if is_safe(layout, reading, move.to, move.cord) {
@@ -112,7 +147,7 @@ pub fn reply(layout: Layout, reading: Reading, least_gain: Amps, memory: Memory?
   }
 
   claim if result is :done(move, plugged, _) | :stop(move, plugged, _) {
-    memory is some(last)
+    followed is some(last)
       and identical(last.move, move)
       and layout.get(plugged.name) == plugged.branch
       and is_in(reading, move.cord.server, plugged.name)
@@ -127,7 +162,7 @@ pub fn reply(layout: Layout, reading: Reading, least_gain: Amps, memory: Memory?
     }
   }
 
-  some(last) = memory else return :plain(advice.advise(layout, reading, least_gain))
+  some(last) = followed else return :plain(advice.advise(layout, reading, least_gain))
   found = advice.survey(layout, reading) catch mismatch { return :plain(mismatch) }
   cord = last.move.cord
   if has_server(reading, cord.outlet.name, cord.server) {
@@ -161,13 +196,23 @@ fn cord_count(reading: Reading, server: Text) -> Int {
   reading.count((_, usage) => is_server(usage, server))
 }
 
-fn has_lost_a_cord(reading: Reading, last: Memory) -> Bool {
+fn has_lost_a_cord(reading: Reading, last: Followed) -> Bool {
   server = last.move.cord.server
   cord_count(reading, server) < cord_count(last.fullest, server)
 }
 
+fn has_cord_out(reading: Reading, followed: Followed?) -> Bool {
+  claim result == is_out_of(reading, followed)
+
+  some(last) = followed else return false
+  server = last.move.cord.server
+  not has_server(reading, last.move.cord.outlet.name, server)
+    and not has_server(reading, last.move.to.name, server)
+    and has_lost_a_cord(reading, last)
+}
+
 // Where a cord has gone, once it has left its old outlet. None if it's out.
-fn new_outlet(layout: Layout, reading: Reading, last: Memory) -> Outlet? {
+fn new_outlet(layout: Layout, reading: Reading, last: Followed) -> Outlet? {
   proved require advice.matches(layout, reading)
   proved require not is_in(reading, last.move.cord.server, last.move.cord.outlet.name)
   claim (result is none) == is_out(reading, last)
@@ -249,8 +294,8 @@ fn Reply.advice(self) -> Advice? {
 }
 
 // This reading, unless the remembered one showed the move's server with more cords.
-spec fn fuller(memory: Memory?, reading: Reading) -> Reading {
-  some(last) = memory else return reading
+spec fn fuller(in_hand: Followed?, reading: Reading) -> Reading {
+  some(last) = in_hand else return reading
   server = last.move.cord.server
   if cords_shown(last.fullest, server) > cords_shown(reading, server) {
     last.fullest
@@ -259,29 +304,54 @@ spec fn fuller(memory: Memory?, reading: Reading) -> Reading {
   }
 }
 
-// Any move that's printed is remembered, and only `no move` leaves nothing to follow.
-pub fn remember(edit memory: Memory?, given: Reply, reading: Reading) {
+pub fn remember(edit memory: Memory, given: Reply, reading: Reading) {
+  // A `waiting` that isn't for the move in hand is for the watched one, which replaces it.
+  spec is_taken_up = given is :waiting(_, _, _) and not is_out_of(reading, old memory.in_hand)
+  spec latest = if given is :withdrawn(_, _) { old memory.in_hand } else { old memory.watched }
+  spec is_suggested_again =
+    given.advice() is some(:move(move)) and latest?.move.cord.outlet.name == move.cord.outlet.name
+
+  claim if is_taken_up or given is :done(_, _, _) or is_suggested_again {
+    memory.watched is none
+  } else {
+    identical(memory.watched, latest)
+  }
+
+  // Any move that's printed is in hand, and only `no move` leaves none.
   claim match given {
-    :plain(:move(move)) => memory is some(now)
+    :plain(:move(move)) => memory.in_hand is some(now)
       and identical(now.move, move)
-      and identical(now.fullest, fuller(old memory, reading))
+      and identical(now.fullest, fuller(old memory.in_hand, reading))
     :withdrawn(_, :move(move)) | :done(_, _, :move(move)) =>
-      memory is some(now) and identical(now.move, move) and identical(now.fullest, reading)
+      memory.in_hand is some(now) and identical(now.move, move) and identical(now.fullest, reading)
     :plain(:no_move(_, _)) | :withdrawn(_, :no_move(_, _)) | :done(_, _, :no_move(_, _)) =>
-      memory is none
-    else => identical(memory, old memory)
+      memory.in_hand is none
+    else =>
+      identical(memory.in_hand, if is_taken_up { old memory.watched } else { old memory.in_hand })
+  }
+
+  match given {
+    :withdrawn(_, _) => memory.watched = memory.in_hand
+    :done(_, _, _) => memory.watched = none
+    :waiting(_, _, _) if not has_cord_out(reading, memory.in_hand) =>
+      memory.in_hand = memory.watched.take()
+    else => {}
   }
 
   match given.advice() {
     some(:move(move)) => {
+      if memory.watched?.move.cord.outlet.name == move.cord.outlet.name { memory.watched = none }
+
       // While a move is in hand, a plain one is its repeat.
-      if given is :plain(_) and edit memory is some(last) and has_lost_a_cord(reading, last) {
+      if given is :plain(_)
+          and edit memory.in_hand is some(last)
+          and has_lost_a_cord(reading, last) {
         last.move = move
       } else {
-        memory = Memory { move, fullest: reading }
+        memory.in_hand = Followed { move, fullest: reading }
       }
     }
-    some(:no_move(_, _)) => memory = none
+    some(:no_move(_, _)) => memory.in_hand = none
     else => {}
   }
 }

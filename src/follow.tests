@@ -105,7 +105,7 @@ fn Hall.view(self, edit rng: random.Rng) -> View {
 // Returns the lines that were printed.
 fn expect_same_as_model(edit rng: random.Rng) -> List<Text> {
   least_gain: Amps = if rng.below(2) == 0 { 0 } else { draw_amps(edit rng, 0, 3) }
-  var hall = draw_hall(edit rng), memory: Memory? = none, lines = List<Text>()
+  var hall = draw_hall(edit rng), memory = Memory {}, lines = List<Text>()
   var follower = model.Follower { least_gain: least_gain.units }
   var withdrawn: Suggestion? = none
   for _ in 0..20 {
@@ -128,7 +128,7 @@ fn expect_same_as_model(edit rng: random.Rng) -> List<Text> {
     for _ in 0..rng.below(4) {
       hall.change(
         edit rng,
-        if rng.below(3) == 0 { withdrawn else memory?.move } else { memory?.move },
+        if rng.below(3) == 0 { withdrawn else memory.in_hand?.move } else { memory.in_hand?.move },
       )
     }
   }

@@ -22,7 +22,7 @@ data Options {
 Options is cli.Cli { folder as "FOLDER", least_gain as "--least-gain AMPS" }
 
 // The library is asked for every reading, so that no advice comes from a map that has been lost.
-fn respond(map: OutletMap, outcome: readings.Outcome, least_gain: Amps, memory: Memory?) -> Reply {
+fn respond(map: OutletMap, outcome: readings.Outcome, least_gain: Amps, memory: Memory) -> Reply {
   proved require if outcome is :complete(reading) { readings.has_one_spelling(reading) }
   claim outlet_map.layout.calls.size == 1
   claim if result is not :plain(:map_unavailable(_)) { outlet_map.layout returned _ }
@@ -51,7 +51,7 @@ claim never uses Stdout except [answer, cli.read, cli.report]
 fn answer(
   map: OutletMap,
   options: Options,
-  edit memory: Memory?,
+  edit memory: Memory,
   count: Int,
   outcome: readings.Outcome,
 ) {
@@ -88,7 +88,7 @@ fn answer(
 
 // Returns the exit code.
 fn answer_feed(map: OutletMap, options: Options) -> u8 {
-  var parser = readings.Parser.new(), memory: Memory? = none, count = 0
+  var parser = readings.Parser.new(), memory = Memory {}, count = 0
   io.each_stdin_line(line => {
     outcome = parser.add(line) else return
     count += 1
