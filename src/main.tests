@@ -11,7 +11,7 @@ const none_lowers = "no move: none lowers a strip's highest phase within the rul
 const folders = [
   "hall", "bad_phase", "joined", "strip_capitals", "branch_capitals", "two_strips", "small_breaker",
   "third_cord", "three_on_l1", "plain", "three_on_l2", "tight", "single_cords", "roomy_l1",
-  "strips_a_and_c", "one_outlet_on_c",
+  "strips_a_and_c", "one_outlet_on_c", "spare_outlets",
 ]
 
 // The library reads the real testdata/, but main looks for the folder on the simulated disk.
@@ -831,6 +831,33 @@ test "the latest withdrawn move is the one that's watched" with scenarios {
     (
       "A1 3 web, A2 0, A3 1 web, A4 5 db, A5 0.5 log, A6 0",
       "waiting: db is out of A2: plug it back into A2 (branch B1, L1)",
+    ),
+  ])
+}
+
+test "a cord that's out is offered another outlet when neither of its own is safe" with scenarios {
+  expect_answers("--follow testdata/spare_outlets", [
+    (
+      "A1 1 web, A2 1 web, A7 4 db, A3 2 db, A4 0, A5 0, A6 0, A8 0, C1 0",
+      "move web from A1 (branch B1, L1) to A5 (branch B3, L3): "
+        + "strip A goes from 6/2/0 A to 5/2/1 A. "
+        + "This splits its cords, which are all on L1",
+    ),
+    (
+      "A1 0, A2 2 web, A7 4 db, A3 2 db, A4 0, A5 1 log, A6 0, A8 0, C1 0",
+      "waiting: web is out of A1: plug it into A6 (branch B3, L3)",
+    ),
+    (
+      "A1 0, A2 2 web, A7 4 db, A3 2 db, A4 0, A5 1 log, A6 1 mail, A8 0, C1 0",
+      "waiting: web is out of A1: plug it into A4 (branch B2, L2)",
+    ),
+    (
+      "A1 0, A2 2 web, A7 4 db, A3 2 db, A4 1 dns, A5 1 log, A6 1 mail, A8 0, C1 0",
+      "waiting: web is out of A1: neither A5 nor A1 is safe",
+    ),
+    (
+      "A1 0, A2 1 web, A7 4 db, A3 2 db, A4 1 web, A5 1 log, A6 1 mail, A8 0, C1 0",
+      "done: web is in A4, not A5; {none_lowers}",
     ),
   ])
 }
