@@ -233,6 +233,19 @@ fn Follower.see_through(edit self, cords: [Cord], free: [Outlet]) -> Text {
     }
   }
 
+  others = free.filter(outlet => {
+    outlet.name != from
+      and outlet.name != to
+      and outlet.branch.strip == mover.outlet.branch.strip
+      and has.all(each => each.outlet.branch.phase != outlet.branch.phase)
+      and not is_overloaded(cords + [Cord { ..mover, outlet }], outlet.branch)
+  })
+
+  offers = others.filter(outlet => outlet.branch.phase == last.to.branch.phase) + others
+  if offers.first() is some(outlet) {
+    return "waiting: {web} is out of {from}: plug it into {outlet_text(outlet)}{ending}"
+  }
+
   "waiting: {web} is out of {from}: neither {to} nor {from} is safe{ending}"
 }
 
