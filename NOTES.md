@@ -14,7 +14,7 @@
 8. No move is suggested from a reading or a map that spells one server, strip or branch with different capitals.
 9. A move with no caution leaves its server another cord that is drawing current.
 10. With `--follow`, no move is suggested while the cord of the move in hand, or of the watched one, is out.
-11. A cord that's out is only ever sent to a safe outlet. That's a free one, which the map as it stands has on the same strip and phase as before, with none of the server's cords on its phase, and with room on its branch for the cord's remembered current. This isn't a new move, so rules 1, 2, 4 and 9 don't apply to it.
+11. A cord that's out is only ever sent to a free outlet, which the map as it stands has on the remembered strip, with none of the server's cords on its phase, and with room on its branch for the cord's remembered current. The move's own two outlets also have to be on the same phases as before. This isn't a new move, so rules 1, 2, 4 and 9 don't apply to it.
 12. A repeated move keeps rules 1 to 9, on the reading and the map that it's repeated for.
 13. A move's line says that it splits a server's cords if and only if it does. A split takes one cord of a server that has two or more, all on one phase, to another phase. Every cord counts, on any strip, idle or not.
 14. With `--follow`, a reading that can be judged gets `waiting` if a move's cord is out, unless it gets `stop` for the move in hand. A cord is out if its server is in neither of the move's outlets, and has fewer cords than before. "Before" is the reading that showed it with the most cords, of those that have given this move since it was fresh advice, and the latest of them in a tie.
@@ -31,10 +31,11 @@
 - When there's no move, the line names any branches that are over their ratings.
 - A repeated move is worded as a new one is, with this reading's spelling of the server and this map's branches, and those are then what's remembered. `withdrawn`, `done`, `stop` and `waiting` use the remembered spelling.
 - Any `done` ends the watch, and so does any server's move from the watched outlet, even one on the `withdrawn` line itself. An earlier withdrawn move isn't then watched again.
-- Between readings, only a server's name may change its capitals. If the map respells a strip while a cord is out, it counts as another strip, so neither outlet is safe. A branch may be renamed or get a new rating.
+- Between readings, only a server's name may change its capitals. If the map respells a strip while a cord is out, it counts as another strip, so no outlet is offered. A branch may be renamed or get a new rating.
 - A move is done once its server is in the new outlet, on a phase of its own, even if another of its cords is missing by then.
-- If another of the server's cords goes missing while a move is being repeated, and the cord is then moved to an outlet that wasn't asked for, the line is `waiting` until the missing cord is back, or the server is in one of the move's outlets.
+- If another of the server's cords goes missing while a move is being repeated, and the cord is then moved to a third outlet, even one that was offered, the line is `waiting` until the missing cord is back, or the server is in one of the move's outlets.
 - A split's cord that's out isn't sent back to its old outlet while the server's other cords are on that phase, since rule 11 doesn't count that as safe.
+- The other outlet that's offered when neither of a move's own is safe is never one of those two, even if all that's wrong with it is that the map has changed its phase.
 - If a cord that's out never comes back, as when its server is taken away or renamed, the advisor waits until it's restarted. That goes for a watched move's cord too, however long ago the move was withdrawn.
 - An outlet that draws current with no server named spoils its reading, since it may be some server's other cord. A cord that draws 0 A still takes up its outlet and its phase.
 - A server's name with a character that can't be seen, such as a no-break space, a joiner or a control character, spoils its reading. One in a strip's or a branch's name makes the map unavailable.

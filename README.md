@@ -35,9 +35,9 @@ These work alone or together.
 |-|-|
 | web still in A1 | The same move, with this reading's currents and cautions, and called a split if it now is one, however little it gains. But if it's no longer allowed, or has a caution while the fresh advice is a move with none, `withdrawn: web from A1 to A5; ` and the fresh advice. |
 | web in A5, or with as many cords as before or more | `done: web is in A5; ` or `done: web is in A4, not A5; `, and the fresh advice. But if that outlet's phase has another of web's cords, `stop: web in A4 shares L2 with another of its cords`, and the move is kept. |
-| the cord out | `waiting: web is out of A1: `, and then `plug it into A5 (branch B3, L3)` if A5 is safe, `plug it back into A1 (branch B1, L1)` if only A1 is, or `neither A5 nor A1 is safe`. |
+| the cord out | `waiting: web is out of A1: `, and then `plug it into A5 (branch B3, L3)` if A5 is safe, `plug it back into A1 (branch B1, L1)` if only A1 is, `plug it into A6 (branch B3, L3)` if another outlet will do, or `neither A5 nor A1 is safe`. |
 
-An outlet is safe if it's free, the map still has it on the same strip and phase, none of web's cords is on that phase, and its branch has room for the cord's remembered current. A `waiting` or `stop` line ends by naming any branches that are over their ratings. Between readings, a server is the same whatever its capitals from A to Z. `no advice` forgets nothing, but a restart gives up the move.
+An outlet is safe if it's free, the map still has it on the same strip and phase, none of web's cords is on that phase, and its branch has room for the cord's remembered current. Another outlet has to meet the same tests, but may be on any phase of the remembered strip. It's the map's first such on A5's remembered phase, or else its first such, and the remembered move doesn't change. A `waiting` or `stop` line ends by naming any branches that are over their ratings. Between readings, a server is the same whatever its capitals from A to Z. `no advice` forgets nothing, but a restart gives up the move.
 
 **A withdrawn move is watched,** as it was remembered, in case its cord is pulled all the same. If a reading shows that cord out, the move replaces any move in hand, and gets `waiting`. But `no advice`, or `waiting` or `stop` for the move in hand, comes first, and the watch goes on. It ends when the move is taken up like that, or a line says `done` or suggests a move from the same outlet.
 

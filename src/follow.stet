@@ -1,7 +1,7 @@
 // Sees the last suggested move through, from one reading to the next, and watches a withdrawn one.
 import ./advice { Advice, Suggestion, Survey, cords_of }
 import ./outlet_map { Layout }
-import ./phases { Amps }
+import ./phases { Amps, Phase }
 import ./readings { Reading, Usage }
 import ./rules { Move }
 import ./wiring { Branch, Cord, Outlet, Wiring, branch_load }
@@ -67,6 +67,34 @@ spec fn is_safe(layout: Layout, reading: Reading, was: Outlet, cord: Cord) -> Bo
     and branch_load(cords_of(layout, reading), branch) + cord.current.units <= branch.rating.units
 }
 
+// An outlet of the map, other than the move's own two, that could take its cord.
+spec fn is_spare(layout: Layout, reading: Reading, move: Suggestion, outlet: Outlet) -> Bool {
+  outlet.name != move.to.name
+    and outlet.name != move.cord.outlet.name
+    and outlet.branch.strip == move.to.branch.strip
+    and can_take(layout, reading, outlet, move.cord)
+}
+
+// It's free, on a phase with none of the cord's server, and on a branch with room for the cord.
+spec fn can_take(layout: Layout, reading: Reading, outlet: Outlet, cord: Cord) -> Bool {
+  advice.is_free(layout, reading, outlet)
+    and has_phase_to_itself(layout, reading, cord.server, outlet)
+    and branch_load(cords_of(layout, reading), outlet.branch) + cord.current.units
+      <= outlet.branch.rating.units
+}
+
+// It's a spare outlet, on the move's new phase if any is, and it's only none if there isn't one.
+spec fn is_best_spare(layout: Layout, reading: Reading, move: Suggestion, offer: Outlet?) -> Bool {
+  (if offer is some(outlet) { is_spare(layout, reading, move, outlet) }) and every other: Outlet {
+    if is_spare(layout, reading, move, other) {
+      offer is some(outlet)
+        and if other.branch.phase == move.to.branch.phase {
+          outlet.branch.phase == other.branch.phase
+        }
+    }
+  }
+}
+
 spec fn is_same_move(one: Suggestion, other: Suggestion) -> Bool {
   one.cord.server.lower_ascii() == other.cord.server.lower_ascii()
     and one.cord.outlet.name == other.cord.outlet.name
@@ -84,6 +112,11 @@ pub fn reply(layout: Layout, reading: Reading, least_gain: Amps, memory: Memory)
   // No move is suggested while either cord is out.
   claim if is_out_of(reading, memory.in_hand) or is_out_of(reading, memory.watched) {
     result.advice() is not some(:move(_))
+  }
+
+  // Wherever a cord is sent, it neither joins another of its server's nor overloads a branch.
+  claim if result is :waiting(move, some(outlet), _) {
+    can_take(layout, reading, outlet, move.cord)
   }
 
   // The watched move only takes over if its cord is out, and nothing else comes first.
@@ -136,14 +169,13 @@ fn see_through(layout: Layout, reading: Reading, least_gain: Amps, followed: Fol
   claim if result is :waiting(move, safe, _) {
     followed is some(last)
       and identical(last.move, move)
-      and safe
-        == if is_safe(layout, reading, move.to, move.cord) {
-          on_map(layout, move.to.name)
-        } else if is_safe(layout, reading, move.cord.outlet, move.cord) {
-          on_map(layout, move.cord.outlet.name)
-        } else {
-          none
-        }
+      and if is_safe(layout, reading, move.to, move.cord) {
+        safe == on_map(layout, move.to.name)
+      } else if is_safe(layout, reading, move.cord.outlet, move.cord) {
+        safe == on_map(layout, move.cord.outlet.name)
+      } else {
+        is_best_spare(layout, reading, move, safe)
+      }
   }
 
   claim if result is :done(move, plugged, _) | :stop(move, plugged, _) {
@@ -173,6 +205,7 @@ fn see_through(layout: Layout, reading: Reading, least_gain: Amps, followed: Fol
   plugged = new_outlet(layout, reading, last) else {
     safe = safe_outlet(layout, reading, found.judge.hall, last.move.to, cord)
       else safe_outlet(layout, reading, found.judge.hall, cord.outlet, cord)
+      else spare_outlet(layout, reading, found, last.move)
     return :waiting(last.move, safe, found.judge.overloaded)
   }
 
@@ -258,6 +291,26 @@ fn safe_outlet(layout: Layout, reading: Reading, hall: Wiring, was: Outlet, cord
   if shares_phase(layout, reading, cord.server, outlet) { return none }
   if hall.load(branch) + cord.current.units > branch.rating.units { return none }
   outlet
+}
+
+fn spare_outlet(layout: Layout, reading: Reading, found: Survey, move: Suggestion) -> Outlet? {
+  proved require found.is_of(layout, reading)
+  claim is_best_spare(layout, reading, move, result)
+
+  taken = Phase.all.filter(phase => layout.any((name, branch) => {
+    branch.phase == phase and has_server(reading, name, move.cord.server)
+  }))
+
+  spares = found.free.filter(outlet => {
+    outlet.name != move.to.name
+      and outlet.name != move.cord.outlet.name
+      and outlet.branch.strip == move.to.branch.strip
+      and not taken.has(outlet.branch.phase)
+      and found.judge.hall.load(outlet.branch) + move.cord.current.units
+        <= outlet.branch.rating.units
+  })
+
+  spares.first_where(outlet => outlet.branch.phase == move.to.branch.phase) else spares.first()
 }
 
 fn repeat_or_withdraw(found: Survey, least_gain: Amps, last: Suggestion) -> Reply {
@@ -377,8 +430,9 @@ pub fn Reply.describe(self) -> Text {
 
 fn where_to_plug(last: Suggestion, safe: Outlet?) -> Text {
   match safe {
-    some(outlet) if outlet.name == last.to.name => "plug it into {advice.place(outlet)}"
-    some(outlet) => "plug it back into {advice.place(outlet)}"
+    some(outlet) if outlet.name == last.cord.outlet.name =>
+      "plug it back into {advice.place(outlet)}"
+    some(outlet) => "plug it into {advice.place(outlet)}"
     none => "neither {last.to.name} nor {last.cord.outlet.name} is safe"
   }
 }

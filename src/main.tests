@@ -475,6 +475,10 @@ test "a cord that's out is only sent where its latest current fits" with scenari
     ),
     (
       "A1 0, A2 4.501 db, A3 4 web, A4 1 db, A5 0 log, A6 0",
+      "waiting: web is out of A1: plug it into A6 (branch B3, L3)",
+    ),
+    (
+      "A1 0, A2 4.501 db, A3 4 web, A4 1 db, A5 0.501 log, A6 0",
       "waiting: web is out of A1: neither A5 nor A1 is safe",
     ),
   ])
@@ -723,6 +727,10 @@ test "a split's cord isn't sent back to the phase of its server's other cord" wi
     ("A1 0, A2 3 web, A3 1 db, A4 1 log, A5 0, A6 0", plug_web),
     (
       "A1 0, A2 3 web, A3 1 db, A4 1 log, A5 1 fan, A6 0",
+      "waiting: web is out of A1: plug it into A6 (branch B3, L3)",
+    ),
+    (
+      "A1 0, A2 3 web, A3 1 db, A4 1 log, A5 1 fan, A6 1 fan",
       "waiting: web is out of A1: neither A5 nor A1 is safe",
     ),
   ])

@@ -20,6 +20,7 @@ WITHDRAWN = "withdrawn: web from A1 to A5; "
 WAITING = "waiting: web is out of A1: "
 INTO = WAITING + "plug it into A5 (branch B3, L3)"
 BACK = WAITING + "plug it back into A1 (branch B1, L1)"
+SPARE = WAITING + "plug it into A6 (branch B3, L3)"
 NEITHER = WAITING + "neither A5 nor A1 is safe"
 
 LOW_RATING = EXAMPLE.replace("L3 16", "L3 2.999")
@@ -71,7 +72,8 @@ with following() as expect:
     expect(WITHOUT_A5, OUT.replace("A5 0\n", ""), BACK)
     expect(LOW_RATING.replace("A1 ", ""), OUT.replace("A1 0\n", ""), NEITHER)
     expect(EXAMPLE.replace("L2", "L3"), OUT, BACK)
-    expect(PHASES_SWAPPED, OUT, NEITHER)
+    expect(PHASES_SWAPPED, OUT, SPARE.replace("L3", "L1"))
+    expect(PHASES_SWAPPED, OUT.replace("A6 0", "A6 0 log"), NEITHER)
     expect(EXAMPLE.replace("A B", "a B"), OUT, NEITHER)
     expect("", OUT, NO_MAP)
     expect(EXAMPLE, OUT, INTO)
@@ -93,4 +95,4 @@ with following() as expect:
     swapped = "move web from A1 (branch B1, L3) to A5 (branch B3, L1): strip A goes from 0/2/7 A to 3/2/4 A"
     expect(PHASES_SWAPPED, IN, swapped)
     expect(PHASES_SWAPPED, OUT, INTO.replace("L3", "L1"))
-    expect(EXAMPLE, OUT, NEITHER)
+    expect(EXAMPLE, OUT, SPARE)
