@@ -11,7 +11,7 @@ const none_lowers = "no move: none lowers a strip's highest phase within the rul
 const folders = [
   "hall", "bad_phase", "joined", "strip_capitals", "branch_capitals", "two_strips", "small_breaker",
   "third_cord", "three_on_l1", "plain", "three_on_l2", "tight", "single_cords", "roomy_l1",
-  "strips_a_and_c", "one_outlet_on_c", "spare_outlets",
+  "strips_a_and_c", "one_outlet_on_c", "spare_outlets", "blank_branch",
 ]
 
 // The library reads the real testdata/, but main looks for the folder on the simulated disk.
@@ -87,6 +87,29 @@ test "a character that can't be seen doesn't split a strip in two" with scenario
     expect run_command("testdata/joined", input: feed).stdout
       == "reading 1: no advice: the outlet map is unavailable: "
         + "the name of outlet A5's strip or branch has a character that can't be seen\n"
+  })
+}
+
+test "a symbol or a mark that's drawn blank doesn't hide a server's other cord" with scenarios {
+  var input = "", stdout = ""
+  for at, blank in ["\u{2800}", "\u{fffc}", "\u{16fe4}", "\u{1d159}"] {
+    input.add("A1 3 web\nA2 4 db\nA3 2 log\nA4 1 web\nA5 0.5 web{blank}\nA6 0\nend\n")
+    stdout.add("reading {at + 1}: no advice: line {7 * at + 5} of the feed: ")
+    stdout.add("a name has a character that can't be seen\n")
+  }
+
+  with_tool(() => {
+    expect run_command("testdata/hall", input: input + uneven)
+      == CommandResult { stdout: "{stdout}reading 5: {suggested}\n" }
+  })
+}
+
+test "a branch's name can't have a symbol that's drawn blank" with scenarios {
+  with_tool(() => {
+    expect run_command("testdata/blank_branch", input: uneven) == CommandResult {
+      stdout: "reading 1: no advice: the outlet map is unavailable: "
+        + "the name of outlet A5's strip or branch has a character that can't be seen\n",
+    }
   })
 }
 
