@@ -38,7 +38,7 @@
 - The other outlet that's offered when neither of a move's own is safe is never one of those two, even if all that's wrong with it is that the map has changed its phase.
 - If a cord that's out never comes back, as when its server is taken away or renamed, the advisor waits until it's restarted. That goes for a watched move's cord too, however long ago the move was withdrawn.
 - An outlet that draws current with no server named spoils its reading, since it may be some server's other cord. A cord that draws 0 A still takes up its outlet and its phase.
-- A server's name with a character that can't be seen, such as a no-break space, a joiner or a control character, spoils its reading. One in a strip's or a branch's name makes the map unavailable.
+- A server's name with a character that can't be seen, such as a no-break space, a joiner, a control character or the empty Braille pattern, spoils its reading. One in a strip's or a branch's name makes the map unavailable.
 - Other capitals are the last mistake that's looked for on a line, in the feed and in the map. A bad line of the feed is reported ahead of any outlet that isn't in the map.
 - The map is read when the advisor gets to a reading's `end`. If readings have queued up, that may be a newer map than the one that stood when it was sent, but never an older one.
 - Replacing the whole folder counts as an edit too. It restarts the library, which shows as a crash on standard error, and the same reading is answered from the new folder.

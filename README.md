@@ -22,6 +22,8 @@ The currents are those of L1/L2/L3. For live use, pipe the meter's feed in. Each
 
 **Names** have to be spelled one way. A reading is refused if two of its servers' names differ only in the case of the letters A to Z, though the next reading may spell a server differently. The map is unavailable if two strips' names differ only in that way, or two branches' names on one strip. Outlets' names are compared exactly, and so are all other letters. So `büro` and `bÜro` count as two servers, whose cords may be put on one phase, and so do two ways of typing an accent, or look-alike letters.
 
+A server's, a strip's or a branch's name is refused if it has a character that can't be seen. Those are the ones that Unicode 17 counts as spaces, controls, format characters, ignorable, private or unassigned, and also U+2800, U+FFFC, U+16FE4 and U+1D159. Unicode has no list of what's drawn blank, so any other character is accepted and makes a different name, even if your font shows nothing for it, as with the hieroglyphic blank U+13441.
+
 A bad reading or an unavailable map gets `no advice` and the reason, and the advisor carries on. It exits with 0 when the feed ends, with 1 if that's partway through a reading or input or output fails, and with 2 for a wrong command line or a folder that isn't there. It also exits with 2 if the library can't start at all, and with 101 if the helper process that restarts the library is killed.
 
 ## Options
