@@ -1,0 +1,164 @@
+#!/usr/bin/env python3
+"""Renames, removes and replaces the map's folder and those above it, while an advisor is open.
+
+Each reading has to be answered from what's then at FOLDER's full path, as that was at the start.
+"""
+import itertools
+import os
+import shutil
+import signal
+import subprocess
+import tempfile
+import time
+from contextlib import contextmanager, suppress
+from pathlib import Path
+
+READING = "A1 3 web\nA2 4 db\nA3 1 web\nA4 1 db\nA5 0\nA6 0\nend\n"
+MOVE = "move web from A1 (branch B1, L1) to A5 (branch %s, L3): strip A goes from 7/2/0 A to 4/2/3 A"
+NO_MOVE = "no move: none lowers a strip's highest phase within the rules"
+CANT_READ = "no advice: the outlet map is unavailable: MapError: can't read the file: "
+NO_FILE = CANT_READ + "No such file or directory"
+
+SITE = Path("site").resolve()
+HALL = SITE / "hall"
+MAP = HALL / "outlets.map"
+
+# Ways to name HALL, each as the working folder and FOLDER.
+SPELLINGS = [
+    (SITE, "hall"),
+    (HALL, "."),
+    (HALL, "../hall"),
+    (SITE / "work", "../hall"),
+    (SITE.parent, "site/hall/"),
+    (SITE.parent, str(HALL)),
+]
+
+versions = itertools.count()
+
+
+def write_map(rating=16):
+    """Each map has its own name for A5's branch, so an old one would show."""
+    HALL.mkdir(parents=True, exist_ok=True)
+    MAP.write_text("A B1 L1 16 A1 A2\nA B2 L2 16 A3 A4\nA V%d L3 %d A5 A6\n" % (next(versions), rating))
+
+
+def right_answer():
+    try:
+        _, branch, _, rating, *_ = MAP.read_text().splitlines()[2].split()
+    except OSError as error:
+        return CANT_READ + error.strerror
+    return MOVE % branch if int(rating) >= 3 else NO_MOVE
+
+
+def rename(folder):
+    if folder.exists():
+        folder.rename(tempfile.mkdtemp(dir="."))
+
+
+def remove(folder):
+    shutil.rmtree(folder, ignore_errors=True)
+
+
+def replace(folder, clear=remove):
+    clear(folder)
+    write_map()
+
+
+def children(pid):
+    return [int(word) for word in Path("/proc/%d/task/%d/children" % (pid, pid)).read_text().split()]
+
+
+class Advisor:
+    def __init__(self, process):
+        self.process = process
+
+    def library(self):
+        """Waits until the library's process is in its sandbox. The advisor's child starts it."""
+        while True:
+            with suppress(OSError):
+                for pid in itertools.chain(*map(children, children(self.process.pid))):
+                    if b"bin/python" in Path("/proc/%d/cmdline" % pid).read_bytes():
+                        return pid
+
+    def kill_library(self):
+        pid = self.library()
+        os.kill(pid, signal.SIGKILL)
+        while os.path.exists("/proc/%d" % pid):
+            time.sleep(0.005)
+        time.sleep(0.2)
+
+    @contextmanager
+    def library_starting(self):
+        """Holds up a library that's about to start, so that a change lands in the middle of that."""
+        pid = self.library()
+        os.kill(pid, signal.SIGSTOP)
+        try:
+            while "(stopped)" not in Path("/proc/%d/status" % pid).read_text():
+                pass
+            yield
+        finally:
+            os.kill(pid, signal.SIGCONT)
+
+    def send(self):
+        self.process.stdin.write(READING)
+        self.process.stdin.flush()
+
+    def expect_one_of(self, *expected):
+        answer = self.process.stdout.readline().rstrip("\n").partition(": ")[2]
+        assert answer in expected, "with %r, got %r, and not %r" % (self.process.args[1], answer, expected)
+
+    def expect(self, expected):
+        self.send()
+        self.expect_one_of(expected)
+
+    def change_during_restart(self, change):
+        """The reading that restarts the library was sent before the change, so either map will do."""
+        before = right_answer()
+        self.kill_library()
+        self.send()
+        with self.library_starting():
+            change()
+        self.expect_one_of(before, right_answer())
+
+
+@contextmanager
+def running(working_folder=SITE, folder="hall", exit_code=0):
+    replace(SITE)
+    (SITE / "work").mkdir()
+    command = [os.environ["PROGRAM"], folder]
+    process = subprocess.Popen(command, cwd=working_folder, stdin=subprocess.PIPE, stdout=subprocess.PIPE, text=True)
+    try:
+        yield Advisor(process)
+        process.stdin.close()
+        assert process.stdout.read() == "" and process.wait() == exit_code
+    finally:
+        process.kill()
+
+
+def give_up(*_):
+    raise TimeoutError("the advisor is stuck")
+
+
+signal.signal(signal.SIGALRM, give_up)
+signal.alarm(120)
+
+# The folder above is renamed, and there's later a new map at the old path.
+for spelling in SPELLINGS:
+    with running(*spelling) as advisor:
+        advisor.expect(right_answer())
+        rename(SITE)
+        advisor.expect(NO_FILE)
+        advisor.kill_library()
+        advisor.expect(NO_FILE)
+        write_map(rating=1)
+        advisor.expect(NO_MOVE)
+        advisor.kill_library()
+        advisor.expect(NO_MOVE)
+
+# The folder is replaced while the library starts, and while it restarts.
+with running() as advisor:
+    with advisor.library_starting():
+        replace(HALL)
+    advisor.expect(right_answer())
+    advisor.change_during_restart(lambda: replace(HALL))
+    advisor.expect(right_answer())
