@@ -5,12 +5,13 @@ Each reading has to be answered from what's then at FOLDER's full path, as that 
 """
 import itertools
 import os
+import random
 import shutil
 import signal
 import subprocess
-import tempfile
 import time
 from contextlib import contextmanager, suppress
+from functools import partial
 from pathlib import Path
 
 READING = "A1 3 web\nA2 4 db\nA3 1 web\nA4 1 db\nA5 0\nA6 0\nend\n"
@@ -34,12 +35,16 @@ SPELLINGS = [
 ]
 
 versions = itertools.count()
+rng = random.Random(1)
 
 
 def write_map(rating=16):
     """Each map has its own name for A5's branch, so an old one would show."""
+    if HALL.is_file():
+        HALL.unlink()
     HALL.mkdir(parents=True, exist_ok=True)
-    MAP.write_text("A B1 L1 16 A1 A2\nA B2 L2 16 A3 A4\nA V%d L3 %d A5 A6\n" % (next(versions), rating))
+    Path("new").write_text("A B1 L1 16 A1 A2\nA B2 L2 16 A3 A4\nA V%d L3 %d A5 A6\n" % (next(versions), rating))
+    os.rename("new", MAP)
 
 
 def right_answer():
@@ -52,7 +57,7 @@ def right_answer():
 
 def rename(folder):
     if folder.exists():
-        folder.rename(tempfile.mkdtemp(dir="."))
+        folder.rename("old-%d" % next(versions))
 
 
 def remove(folder):
@@ -62,6 +67,26 @@ def remove(folder):
 def replace(folder, clear=remove):
     clear(folder)
     write_map()
+
+
+def roll_back():
+    """Brings back a folder that was renamed, which the library may once have been let into."""
+    rename(HALL)
+    earlier = sorted(Path().glob("old-*/outlets.map"))
+    if earlier:
+        SITE.mkdir(exist_ok=True)
+        rng.choice(earlier).parent.rename(HALL)
+
+
+def replace_with_file():
+    replace(HALL)
+    remove(HALL)
+    HALL.touch()
+
+
+REPLACEMENTS = [partial(replace, folder, clear) for folder in [HALL, SITE] for clear in [rename, remove]]
+LOSSES = [partial(clear, folder) for folder in [HALL, SITE] for clear in [rename, remove]]
+CHANGES = REPLACEMENTS + LOSSES + [write_map, roll_back, replace_with_file]
 
 
 def children(pid):
@@ -140,7 +165,7 @@ def give_up(*_):
 
 
 signal.signal(signal.SIGALRM, give_up)
-signal.alarm(120)
+signal.alarm(300)
 
 # The folder above is renamed, and there's later a new map at the old path.
 for spelling in SPELLINGS:
@@ -162,3 +187,60 @@ with running() as advisor:
     advisor.expect(right_answer())
     advisor.change_during_restart(lambda: replace(HALL))
     advisor.expect(right_answer())
+
+for spelling in SPELLINGS:
+    # Any replacement may come before the advisor has had its first look at the folder.
+    for change in REPLACEMENTS:
+        with running(*spelling) as advisor:
+            with advisor.library_starting():
+                change()
+            advisor.expect(right_answer())
+
+    # Any changes may follow each other, between readings or while the library restarts.
+    with running(*spelling) as advisor:
+        advisor.expect(right_answer())
+        for change in rng.sample(CHANGES, len(CHANGES)):
+            change()
+            advisor.expect(right_answer())
+            advisor.change_during_restart(rng.choice(CHANGES))
+            advisor.expect(right_answer())
+
+# That first look may fall between the two halves of a replacement.
+with running() as advisor:
+    with advisor.library_starting():
+        remove(HALL)
+    time.sleep(0.2)
+    write_map()
+    advisor.expect(right_answer())
+
+# A folder that's made just after the start could never be read, so it counts as not there.
+with running(folder="late", exit_code=2) as advisor:
+    with advisor.library_starting():
+        shutil.copytree(HALL, SITE / "late")
+
+# The folder is replaced twice in a row while readings arrive. Each gets a map that has stood since
+# it was sent, or finds none there, and one that's sent afterward gets the last.
+with running() as advisor:
+    advisor.expect(right_answer())
+    for _ in range(20):
+        answers = [right_answer(), NO_FILE]
+        for _ in range(2):
+            advisor.send()
+            time.sleep(rng.uniform(0, 0.03))
+            replace(HALL)
+            answers.append(right_answer())
+        advisor.expect_one_of(*answers)
+        advisor.expect_one_of(*answers[1:])
+        advisor.expect(right_answer())
+
+# A new process wouldn't help with these links, so the library isn't restarted for every reading.
+for link, target in [(MAP, "outlets.map"), (HALL, "")]:
+    with running() as advisor:
+        advisor.expect(right_answer())
+        elsewhere = shutil.copytree(HALL, SITE / "elsewhere")
+        rename(link)
+        link.symlink_to(elsewhere / target)
+        advisor.expect(CANT_READ + "Permission denied")
+        library = advisor.library()
+        advisor.expect(CANT_READ + "Permission denied")
+        assert advisor.library() == library
