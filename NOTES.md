@@ -1,7 +1,7 @@
 # Notes
 
 ## Open questions about the spec
-- Should a split be suggested even if it doesn't lower its strip's highest phase? The ticket on splits doesn't say that it has to, but SPEC.md says so of every move, and the ticket doesn't lift that. So a split has to keep rules 1 to 9, like any move. A server whose cords are all on one phase is therefore left there, with no warning, unless that phase alone is the highest on one of its strips, and moving a cord lowers it.
+- Does rule 15 cover the folder that the program itself is in? It's taken not to. The library is restarted from where main.foreign was at the start, so once that's moved or removed, the next restart leaves the map unavailable until it's put back.
 
 ## Rules that must always hold
 1. A suggested move strictly lowers the highest phase current of its strip.
@@ -18,6 +18,7 @@
 12. A repeated move keeps rules 1 to 9, on the reading and the map that it's repeated for.
 13. A move's line says that it splits a server's cords if and only if it does. A split takes one cord of a server that has two or more, all on one phase, to another phase. Every cord counts, on any strip, idle or not.
 14. With `--follow`, a reading that can be judged gets `waiting` if a move's cord is out, unless it gets `stop` for the move in hand. A cord is out if its server is in neither of the move's outlets, and has fewer cords than before. "Before" is the reading that showed it with the most cords, of those that have given this move since it was fresh advice, and the latest of them in a tie.
+15. Links aside, no change of folders leaves the advisor using an old map, or unable to read a good one.
 
 ## Other rules
 - The highest phase current is each strip's own. The hall's totals aren't balanced, so a move can raise the hall's highest phase.
@@ -27,6 +28,7 @@
 - A cord is assumed to draw the same current after it's moved. Without `--least-gain`, any gain counts, even a milliamp.
 - A move's gain is measured on the two phases that it touches, so the strip's peak may fall by less than `--least-gain`. That option is ignored while any branch, on any strip, is over its rating, for a split with no caution, and for a repeated move.
 - If two phases share a strip's peak, no single move lowers it, so that strip gets none.
+- A split keeps rules 1 to 9. So a server whose cords are all on one phase is left there, with no warning, unless that phase alone is the highest on one of its strips, and moving a cord lowers it.
 - A server whose cords already share a phase doesn't stop other servers' cords from being moved.
 - When there's no move, the line names any branches that are over their ratings.
 - A repeated move is worded as a new one is, with this reading's spelling of the server and this map's branches, and those are then what's remembered. `withdrawn`, `done`, `stop` and `waiting` use the remembered spelling.
@@ -41,6 +43,8 @@
 - A server's name with a character that can't be seen, such as a no-break space, a joiner, a control character or the empty Braille pattern, spoils its reading. One in a strip's or a branch's name makes the map unavailable.
 - Other capitals are the last mistake that's looked for on a line, in the feed and in the map. A bad line of the feed is reported ahead of any outlet that isn't in the map.
 - The map is read when the advisor gets to a reading's `end`. If readings have queued up, that may be a newer map than the one that stood when it was sent, but never an older one.
-- Replacing the whole folder counts as an edit too. It restarts the library, which shows as a crash on standard error, and the same reading is answered from the new folder.
-- outlets.map can't be a link out of its folder. If the folder is a link, restart the advisor after pointing it elsewhere, since the map is unavailable until then.
+- Replacing the whole folder counts as an edit too. It restarts the library, which shows as a crash on standard error, and the same reading is answered from the new folder. If the folder is replaced again during each of 20 restarts in a row, that reading gets `no advice`, and the next one tries afresh.
+- Any `..` in FOLDER is resolved at the start, so the folders that it climbs out of needn't stay.
+- FOLDER has to exist as the advisor starts, though it may then be missing for about a second while it's replaced. So the exit with 2 takes that long. A folder that's made just after the start gets the same exit, and so does a FOLDER with a newline or bytes that aren't UTF-8 in it, since the library could never read those.
+- outlets.map can't be a link out of its folder. If a link on the way to the folder is added, removed or pointed elsewhere, the map is unavailable until the advisor is restarted.
 - The library has 5 seconds to answer. The map is unavailable while a call is overdue, and one that takes 10 seconds ends the library, which is then restarted. A library that's been stopped by a signal stays stopped.

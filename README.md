@@ -18,6 +18,11 @@ The currents are those of L1/L2/L3. For live use, pipe the meter's feed in. Each
     # strip  branch  phase  breaker (A)  outlets
     A        B1      L1     16           A1 A2
 
+**The folder** is found by its full path, as that was at the start, even if you gave a relative one. You can replace it, or any folder above it, at any time. After a rename, the map is missing until there's one at that path again. There are three limits:
+- A link on the way to the folder that's added, removed or repointed may need a restart.
+- The program and main.foreign have to stay where they are, or the library can't be restarted.
+- The start takes a moment. A change in its first few milliseconds may count as made before it, or give exit code 2, and so may a folder that's gone for the whole first second.
+
 **The feed** is a series of readings. Each has a line for every outlet in the map, in any order, and then `end`. A line is `OUTLET AMPS SERVER`, or `OUTLET 0` for a free outlet. Amps run from 0 to 1000, with at most three decimals. The map has to include every strip that a server is plugged into, or its other cord can't be seen.
 
 **Names** have to be spelled one way. A reading is refused if two of its servers' names differ only in the case of the letters A to Z, though the next reading may spell a server differently. The map is unavailable if two strips' names differ only in that way, or two branches' names on one strip. Outlets' names are compared exactly, and so are all other letters. So `büro` and `bÜro` count as two servers, whose cords may be put on one phase, and so do two ways of typing an accent, or look-alike letters.
@@ -90,6 +95,7 @@ Only the latest withdrawn move is watched, and a move in hand that it replaces i
   - the wording, including the numbers, the cautions, and the sentence about a split with its phase
 - With `--follow`, whether a move is repeated, withdrawn or treated as plugged in, and which outlet `done` or `stop` names. Whole lines are compared with a slow model's, in random sessions that fumble moves and edit the map. A script also edits the real map while a move is being followed.
 - That the library's answer comes from the file as it stands. A script edits the map in five ways during a run, and compares each answer with a new advisor's.
+- That the map is read from the folder's full path. A script renames, removes and replaces folders, between readings and while the library starts, for six ways to name the folder.
 - That a working library counts as available, that a crash, a hang or a bad map file doesn't, and the reload afterward. Scripts kill the real library, and make it hang.
 
 A reading of 48,000 outlets takes 0.2 to 0.3 s, with or without the options, and about 0.1 s more if the map has just been edited.

@@ -53,9 +53,14 @@ def load(path):
         with open(path, "rb") as file:
             return _parse_contents(file.read())
     except OSError as error:
-        raise MapError("can't read the file: %s" % error.strerror) from error
+        raise unreadable(error) from error
     except UnicodeDecodeError as error:
         raise MapError("the file isn't UTF-8") from error
+
+
+def unreadable(error):
+    """Returns the MapError for an OSError that was met on the way to the file."""
+    return MapError("can't read the file: %s" % error.strerror)
 
 
 # Only the bytes can show that a file is unchanged, since an edit may keep its size and its time.

@@ -104,16 +104,19 @@ fn answer_feed(map: OutletMap, options: Options) -> u8 {
   0
 }
 
+// Returns the exit code.
+fn refuse_folder(folder: Path) -> u8 {
+  // There may be more to say, as for a loop of links.
+  _ = io.stat(folder) catch e { return io.report(2, "advisor: {e}") }
+  cli.report(cli.invalid("advisor", "FOLDER has to be a folder that exists"))
+}
+
 fn main() -> u8 {
   options = cli.read<Options>("advisor") catch e { return cli.report(e) }
 
-  // The library's sandbox would never let it into a folder that was made later.
-  found = io.stat(options.folder.path()) catch e { return io.report(2, "advisor: {e}") }
-  if found?.kind != :folder {
-    return cli.report(cli.invalid("advisor", "FOLDER has to be a folder that exists"))
-  }
-
-  map = outlet_map.open(grants.readable(options.folder.path()))
+  folder = options.folder.path()
+  map = outlet_map.open(grants.readable(folder)) catch _ { return refuse_folder(folder) }
+  if not outlet_map.has_folder(map) { return refuse_folder(folder) }
 
   // A return would wait for the library to close, which fails if it's hung. It has nothing to save.
   tasks.quit(answer_feed(map, options))

@@ -1,5 +1,5 @@
 // These run the real main, with the real Python library, on a simulated machine.
-import server/scenarios { CommandResult, becomes_true, run_command, start_command, write_file }
+import server/scenarios { CommandResult, becomes_true, run_command, start_command }
 
 const uneven = "A1 3 web\nA2 4 db\nA3 1 web\nA4 1 db\nA5 0\nA6 0\nend\n"
 
@@ -8,20 +8,7 @@ const suggested =
 
 const none_lowers = "no move: none lowers a strip's highest phase within the rules"
 
-const folders = [
-  "hall", "bad_phase", "joined", "strip_capitals", "branch_capitals", "two_strips", "small_breaker",
-  "third_cord", "three_on_l1", "plain", "three_on_l2", "tight", "single_cords", "roomy_l1",
-  "strips_a_and_c", "one_outlet_on_c", "spare_outlets", "blank_branch",
-]
-
-// The library reads the real testdata/, but main looks for the folder on the simulated disk.
-fn with_tool(scene: fn()) {
-  scenarios.run(main, autostart: false, () => {
-    for folder in folders { write_file("testdata/{folder}/outlets.map", "") }
-
-    scene()
-  })
-}
+fn with_tool(scene: fn()) { scenarios.run(main, autostart: false, scene) }
 
 test "each reading is answered as it arrives" with scenarios {
   with_tool(() => {
@@ -113,10 +100,11 @@ test "a branch's name can't have a symbol that's drawn blank" with scenarios {
   })
 }
 
-test "a folder that isn't there is a wrong command line" with scenarios {
-  folder = each("testdata/nowhere", "testdata/hall/outlets.map")
+// A test's library is given an empty folder for a missing one, so test/folder_changes.py tries
+// that.
+test "a file in place of the folder is a wrong command line" with scenarios {
   with_tool(() => {
-    expect run_command(folder, input: uneven) == CommandResult {
+    expect run_command("testdata/hall/outlets.map", input: uneven) == CommandResult {
       exit_code: 2,
       stderr: "advisor: FOLDER has to be a folder that exists (see --help)\n",
     }

@@ -4,21 +4,24 @@ from __future__ import annotations
 import faulthandler
 import os
 import threading
+from pathlib import PurePath
 
 import outletmap
-from stet import Feed
+from stet import Feed, Location
 
 # Stet can't interrupt a call, so one that takes this long ends the process, which is then started
 # again. It's over the 5 s that the advisor waits, so that a slow parse can serve the next reading.
 HUNG_SECONDS = 10
 
+MAP_NAME = "outlets.map"
+
 
 class OutletMap:
     """Loads the file each time that it's asked."""
 
-    def __init__(self, folder: str):
-        self._folder = folder
-        self._granted = _identity(folder)
+    def __init__(self, location: Location):
+        self._folder = os.fsdecode(location.path)
+        self._granted = os.fsdecode(location.real_path)
         self._lock = threading.Lock()  # A call that timed out may still be running.
 
     def feeds(self) -> dict[str, Feed]:
@@ -26,14 +29,23 @@ class OutletMap:
             # Unlike a Timer, this fires even if the call never lets another thread run.
             faulthandler.dump_traceback_later(HUNG_SECONDS, exit=True)
             try:
-                loaded = outletmap.load(os.path.join(self._folder, "outlets.map"))
+                loaded = outletmap.load(os.path.join(self._folder, MAP_NAME))
                 return {outlet: _feed(loaded, outlet) for outlet in loaded.outlets()}
             finally:
                 faulthandler.cancel_dump_traceback_later()
 
-    def exit_if_folder_replaced(self) -> None:
-        if _identity(self._folder) not in (self._granted, None):
-            os._exit(1)
+    def exit_if_shut_out(self) -> None:
+        try:
+            # The sandbox allows this for any folder. Holding it keeps the test below to one folder.
+            folder = os.open(self._folder, getattr(os, "O_PATH", os.O_RDONLY) | os.O_DIRECTORY)
+        except OSError as error:
+            raise outletmap.unreadable(error) from error
+        try:
+            # If a link now leads elsewhere, a new process would be shut out too.
+            if _is_shut_out_of(folder) and os.path.realpath(self._folder) == self._granted:
+                os._exit(1)
+        finally:
+            os.close(folder)
 
 
 def _feed(loaded: outletmap.OutletMap, outlet: str) -> Feed:
@@ -41,13 +53,27 @@ def _feed(loaded: outletmap.OutletMap, outlet: str) -> Feed:
     return Feed(branch.strip, branch.name, loaded.phase_of(outlet), branch.rating)
 
 
-def _identity(folder: str) -> tuple[int, int] | None:
+def _is_shut_out_of(folder: int) -> bool:
+    """Whether the sandbox refuses what the permissions allow, which are all that `access` sees."""
+    name = "." if os.access(".", os.R_OK, dir_fd=folder) else MAP_NAME  # It may not be listable.
     try:
-        status = os.stat(folder)
-    except OSError:
-        return None
-    return status.st_dev, status.st_ino
+        os.close(os.open(name, os.O_RDONLY | os.O_NOFOLLOW | os.O_NONBLOCK, dir_fd=folder))
+    except OSError as error:
+        return isinstance(error, PermissionError) and os.access(name, os.R_OK, dir_fd=folder)
+    return False
 
 
-def open(folder: str) -> OutletMap:
-    return OutletMap(folder)
+def locate(folder: str) -> Location:
+    path = PurePath(folder)
+    if not path.is_absolute():
+        # PWD was set as this process was launched, so a rename while Python started isn't in it.
+        path = PurePath(os.environ.get("PWD") or os.getcwd(), path)
+
+    # The folders that `..` climbs out of needn't stay. Links after it are followed at each reading.
+    climb = max((at + 1 for at, name in enumerate(path.parts) if name == ".."), default=1)
+    path = PurePath(os.path.realpath(PurePath(*path.parts[:climb])), *path.parts[climb:])
+    return Location(os.fsencode(path), os.fsencode(os.path.realpath(path)))
+
+
+def open(location: Location) -> OutletMap:
+    return OutletMap(location)

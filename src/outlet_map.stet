@@ -12,9 +12,15 @@ pub foreign type OutletMap
 // What the library says that an outlet feeds.
 pub data Feed { strip: Text, branch: Text, phase: Text, rating: Amps }
 
+// A folder's full path, as it's read, and with its links resolved, as the sandbox is granted it.
+pub data Location { path: List<u8>, real_path: List<u8> }
+
 pub port MapLibrary {
+  // Fails if the path is relative, and the working folder has been removed.
+  locate(folder: grants.Readable) readonly -> Location fails glue.LibraryError
+
   // This doesn't read the file, since a crash here couldn't be caught. `feeds` does, each time.
-  open(folder: grants.Readable) -> OutletMap
+  open(location: Location) -> OutletMap
 
   // One call answers for every outlet, so that an edit can't mix two versions of the map.
   OutletMap.feeds(self) readonly within 5s -> ok(Map<Text, Feed>) | failed(glue.LibraryError)
@@ -22,8 +28,9 @@ pub port MapLibrary {
       every _, feed in feeds { Phase.from_label(feed.phase) is not none }
     }
 
-  // Ends the library's process, if the folder isn't the one that it started with.
-  OutletMap.exit_if_folder_replaced(self) within 5s
+  // The sandbox only lets a process read the folder that was at the path as it started. This ends
+  // the process if another is there now, and fails as `feeds` would if none is.
+  OutletMap.exit_if_shut_out(self) within 5s -> ok | failed(glue.LibraryError)
 }
 
 // The branch of every outlet, by the outlet's name.
@@ -31,9 +38,29 @@ pub type Layout = Map<Text, Branch>
 
 pub data Unavailable { reason: Text }
 
-// The handle outlives a crash of the library, whose next process loads the file afresh.
+// The handle outlives a crash of the library, whose next process loads the file afresh. The
+// folder is located just once, since the working folder may be renamed.
 pub fn open(folder: grants.Readable) -> OutletMap {
-  reopen.after_crash(() => MapLibrary.open(folder))
+  location = MapLibrary.locate(folder)
+  reopen.after_crash(() => MapLibrary.open(location))
+}
+
+// A restart is wasted if the folder is replaced again during it, so one call may need several.
+const max_restarts = 20
+
+// Whether the folder was there at the start. If not, the sandbox never lets the library into one.
+pub fn has_folder(map: OutletMap) -> Bool {
+  // It may be missing for a moment, as it's replaced.
+  for _ in 0..max_restarts {
+    is_restarted = restart_if_shut_out(map) catch Unavailable(_) {
+      _ = tasks.sleep(50ms)
+      continue
+    }
+
+    if not is_restarted { return true }
+  }
+
+  false
 }
 
 // The layout has just the library's outlets, each on the branch that the library gave it.
@@ -94,21 +121,24 @@ fn ask_library(map: OutletMap) -> Layout {
     }
   }
 
-  var answer = map.feeds()
-  if answer is :failed(_) and restart_if_folder_replaced(map) { answer = map.feeds() }
-
-  match answer {
-    :ok(feeds) => layout_of(feeds)
-    :failed(error) => fail Unavailable { reason: error.message }
-    :malformed => fail Unavailable { reason: "the library gave an impossible answer" }
-    :timed_out | :canceled => fail Unavailable { reason: "the library didn't answer in time" }
+  for _ in 0..max_restarts {
+    match map.feeds() {
+      :ok(feeds) => return layout_of(feeds)
+      :failed(error) => if not restart_if_shut_out(map) {
+        fail Unavailable { reason: error.message }
+      }
+      :malformed => fail Unavailable { reason: "the library gave an impossible answer" }
+      :timed_out | :canceled => fail Unavailable { reason: "the library didn't answer in time" }
+    }
   }
+
+  fail Unavailable { reason: "its folder keeps being replaced" }
 }
 
-// The sandbox only lets a process read the folder that it started with, so a new folder needs a new
-// process. Returns whether the old one has ended.
-fn restart_if_folder_replaced(map: OutletMap) -> Bool {
-  _ = tasks.isolated(() => map.exit_if_folder_replaced()) catch tasks.StopReport(_) { return true }
+// Returns whether the library's process has ended. Fails if there's no folder.
+fn restart_if_shut_out(map: OutletMap) -> Bool {
+  answer = tasks.isolated(() => map.exit_if_shut_out()) catch tasks.StopReport(_) { return true }
+  if answer is :failed(error) { fail Unavailable { reason: error.message } }
   false
 }
 

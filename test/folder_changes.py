@@ -213,6 +213,17 @@ with running() as advisor:
     write_map()
     advisor.expect(right_answer())
 
+# One that never turns up is a wrong command line.
+ended = subprocess.run([os.environ["PROGRAM"], "nowhere"], input=READING, capture_output=True, text=True)
+assert (ended.returncode, ended.stdout) == (2, ""), ended
+dev_note = "src/outlet_map: it can't use nowhere, which didn't exist when the program started\n"  # Only in a dev build.
+assert ended.stderr.removeprefix(dev_note) == "advisor: FOLDER has to be a folder that exists (see --help)\n", ended
+
+# So is a relative one, if the working folder was removed before the start.
+os.mkdir("gone")
+ended = subprocess.run(["sh", "-c", 'rmdir ../gone && exec "$PROGRAM" hall'], cwd="gone", input=b"")
+assert ended.returncode == 2
+
 # A folder that's made just after the start could never be read, so it counts as not there.
 with running(folder="late", exit_code=2) as advisor:
     with advisor.library_starting():
@@ -232,6 +243,14 @@ with running() as advisor:
         advisor.expect_one_of(*answers)
         advisor.expect_one_of(*answers[1:])
         advisor.expect(right_answer())
+
+# The new folder needn't be one that can be listed.
+with running() as advisor:
+    advisor.expect(right_answer())
+    replace(HALL)
+    HALL.chmod(0o111)
+    advisor.expect(right_answer())
+    HALL.chmod(0o755)
 
 # A new process wouldn't help with these links, so the library isn't restarted for every reading.
 for link, target in [(MAP, "outlets.map"), (HALL, "")]:
