@@ -71,11 +71,14 @@ Only the latest withdrawn move is watched, and a move in hand that it replaces i
 
 **Proved for `--follow`,** whatever is remembered, and however the map has changed since:
 - A repeated move has the same server and outlets, and keeps the rules above on the reading and the map that it's repeated for. Any other move, or `no move`, is what the reading would get without the option.
-- A reading that's judged gets `waiting`, which suggests no move, if and only if the server is in neither of the move's outlets and has fewer cords than before.
-- That line sends the cord to its new outlet if that's safe, back if only the old one is, and otherwise nowhere.
+- No move is suggested while the cord of the move in hand, or of the watched one, is out. That's when its server is in neither of the move's outlets, and has fewer cords than before.
+- A reading that's judged gets `waiting` if and only if one of those cords is out, unless it gets `stop` for the move in hand. If both are out, the line is for the move in hand.
+- That line sends the cord to its new outlet if that's safe, back if only the old one is, and otherwise to another outlet of the remembered strip if any will do, on the new outlet's remembered phase if it can. That it's the map's first such is only tested.
+- A cord that's out is only sent to a free outlet, on a phase with none of its server's cords, and on a branch with room for its remembered current.
 - `done` names an outlet that has the server, on a phase with none of its other cords. `stop` names one on a phase that has another. That a plugged-in cord gets one of these lines is only tested.
 - `waiting` and `stop` list exactly the branches that are over their ratings.
-- The move to remember is the last one printed, and there's none after `no move`. Its reading becomes "before", unless it's a repeat that shows the server with fewer cords. That this is kept from one reading to the next is only tested.
+- The move in hand is the last one suggested or waited for, and there's none after `no move`. A suggested move's reading becomes "before", unless it's a repeat that shows the server with fewer cords.
+- A withdrawn move is watched as it was remembered, until it's taken up, another is withdrawn, or a line says `done` or suggests a move from its outlet. That these two moves are kept from one reading to the next is only tested.
 
 **Where the proofs stop.**
 - They take the library's word for the wiring and the feed's for which cord is whose, and assume that a cord draws the same current after it's moved.
@@ -88,12 +91,12 @@ Only the latest withdrawn move is watched, and a move in hand that it replaces i
 - The Python library: reading the map file, and refusing one that lists an outlet or a branch twice, or spells a name in two ways.
 - That a valid line of the feed is accepted, that its amps are read as the right number, and which bad line and mistake are named.
 - That the options are read as they were typed, and that no line or reading of the feed is skipped.
-- That a server, a strip or a branch is refused if its name has a character that can't be seen.
+- That a server, a strip or a branch is refused if its name has a character that can't be seen. Every character in Unicode is tried.
 - The rest of each line of advice. Whole lines are compared with a slow model's, on random halls, which checks:
   - which of several splits or other moves is best, including that a move with no caution comes before one with a caution
   - which of the two cautions about losing power a move gets, whether it also gets the one about a rating, and which branch that one names
   - the wording, including the numbers, the cautions, and the sentence about a split with its phase
-- With `--follow`, whether a move is repeated, withdrawn or treated as plugged in, and which outlet `done` or `stop` names. Whole lines are compared with a slow model's, in random sessions that fumble moves and edit the map. A script also edits the real map while a move is being followed.
+- With `--follow`, whether a move is repeated, withdrawn or treated as plugged in, and which outlet `done` or `stop` names. Whole lines are compared with a slow model's, in random sessions that fumble moves, act on withdrawn ones and edit the map. A script also edits the real map while a move is being followed.
 - That the library's answer comes from the file as it stands. A script edits the map in five ways during a run, and compares each answer with a new advisor's.
 - That the map is read from the folder's full path. A script renames, removes and replaces folders, between readings and while the library starts, for six ways to name the folder.
 - That a working library counts as available, that a crash, a hang or a bad map file doesn't, and the reload afterward. Scripts kill the real library, and make it hang.

@@ -114,6 +114,12 @@ pub fn reply(layout: Layout, reading: Reading, least_gain: Amps, memory: Memory)
     result.advice() is not some(:move(_))
   }
 
+  // A cord that's being waited for belongs to the move that `remember` then has in hand.
+  claim if result is :waiting(move, _, _) {
+    followed = if is_out_of(reading, memory.in_hand) { memory.in_hand } else { memory.watched }
+    followed is some(last) and identical(last.move, move) and is_out(reading, last)
+  }
+
   // Wherever a cord is sent, it neither joins another of its server's nor overloads a branch.
   claim if result is :waiting(move, some(outlet), _) {
     can_take(layout, reading, outlet, move.cord)
