@@ -46,5 +46,5 @@
 - Replacing the whole folder counts as an edit too. It restarts the library, which shows as a crash on standard error, and the same reading is answered from the new folder. If the folder is replaced again during each of 20 restarts in a row, that reading gets `no advice`, and the next one tries afresh.
 - Any `..` in FOLDER is resolved at the start, so the folders that it climbs out of needn't stay.
 - FOLDER has to exist as the advisor starts, though it may then be missing for about a second while it's replaced. So the exit with 2 takes that long. A folder that's made just after the start gets the same exit, and so does a FOLDER with a newline or bytes that aren't UTF-8 in it, since the library could never read those.
-- outlets.map can't be a link out of its folder. If a link on the way to the folder is added, removed or pointed elsewhere, the map is unavailable until the advisor is restarted.
+- outlets.map can't be a link out of its folder. If a link on the way to the folder is added, removed or pointed elsewhere, the map may be unavailable until the advisor is restarted.
 - The library has 5 seconds to answer. The map is unavailable while a call is overdue, and one that takes 10 seconds ends the library, which is then restarted. A library that's been stopped by a signal stays stopped.
