@@ -73,7 +73,7 @@ with subprocess.Popen([os.environ["PROGRAM"], "hall"], stdin=subprocess.PIPE, st
         assert max(loads(lambda strip, branch, _: (strip, branch)).values()) <= RATING
 assert advisor.returncode == 0
 
-# With --follow, each move is repeated, waited for and done.
+# With --follow, each move is repeated, waited for and done, or else watched.
 command = [os.environ["PROGRAM"], "--follow", "--least-gain", "0.5", "hall"]
 with subprocess.Popen(command, stdin=subprocess.PIPE, stdout=subprocess.PIPE, text=True) as advisor:
 
@@ -94,6 +94,17 @@ with subprocess.Popen(command, stdin=subprocess.PIPE, stdout=subprocess.PIPE, te
         cords[target] = cord
         done, _, move = answer().partition("; ")
         assert done == "done: %s is in %s" % (server, target)
+
+    # The next move is withdrawn, its cord is pulled anyway, and both of its outlets are taken.
+    server, source, target = re.match(r"move (\S+) from (\S+) .* to (\S+) \(", move).groups()
+    cords[source] = (server, 0)
+    assert answer().startswith("withdrawn: %s from %s to %s; " % (server, source, target))
+
+    cords[source] = cords[target] = ("newcomer", 0)
+    line = answer()
+    found = re.match(r"waiting: %s is out of %s: plug it into (\S+) " % (server, source), line)
+    assert found, line
+    assert found[1] not in cords and feeds[found[1]][0::2] == feeds[target][0::2]
 assert advisor.returncode == 0
 
 # One server has every outlet on L1, so there are 64,000 splits, and none of them gains enough.
