@@ -12,7 +12,7 @@ fn with_tool(scene: fn()) { scenarios.run(main, autostart: false, scene) }
 
 test "each reading is answered as it arrives" with scenarios {
   with_tool(() => {
-    advisor = start_command("testdata/hall")
+    advisor = start_command("testdata/plain")
     advisor.type_text(uneven)
     expect becomes_true(1s, () => advisor.stdout() == "reading 1: {suggested}\n")
 
@@ -26,7 +26,7 @@ test "each reading is answered as it arrives" with scenarios {
 
 test "a bad reading doesn't stop the advisor" with scenarios {
   with_tool(() => {
-    expect run_command("testdata/hall", input: "A1 3\nend\n\u{1b}[2J 0\nend\n{uneven}")
+    expect run_command("testdata/plain", input: "A1 3\nend\n\u{1b}[2J 0\nend\n{uneven}")
       == CommandResult {
         stdout: "reading 1: no advice: line 1 of the feed: the outlet draws current, but names no server\n"
           + "reading 2: no advice: outlet \u{fffd}[2J isn't in the map\n"
@@ -46,7 +46,7 @@ test "nothing is suggested without the map" with scenarios {
 
 test "a reading that's cut off gets no advice" with scenarios {
   with_tool(() => {
-    expect run_command("testdata/hall", input: uneven.trim_suffix("end\n")) == CommandResult {
+    expect run_command("testdata/plain", input: uneven.trim_suffix("end\n")) == CommandResult {
       exit_code: 1,
       stderr: "advisor: the feed stopped partway through a reading\n",
     }
@@ -62,7 +62,7 @@ test "a character that can't be seen doesn't hide a server's other cord" with sc
   unseen = each("\u{a0}", "\u{200b}", "\u{b}")
   feed = "A1 3 web\nA2 4 db\nA3 1 app\nA4 4 app\nA5 1 web{unseen}\nA6 0\nend\n"
   with_tool(() => {
-    expect run_command("testdata/hall", input: feed).stdout
+    expect run_command("testdata/plain", input: feed).stdout
       == "reading 1: no advice: line 5 of the feed: a name has a character that can't be seen\n"
   })
 }
@@ -86,7 +86,7 @@ test "a symbol or a mark that's drawn blank doesn't hide a server's other cord" 
   }
 
   with_tool(() => {
-    expect run_command("testdata/hall", input: input + uneven)
+    expect run_command("testdata/plain", input: input + uneven)
       == CommandResult { stdout: "{stdout}reading 5: {suggested}\n" }
   })
 }
@@ -104,7 +104,7 @@ test "a branch's name can't have a symbol that's drawn blank" with scenarios {
 // that.
 test "a file in place of the folder is a wrong command line" with scenarios {
   with_tool(() => {
-    expect run_command("testdata/hall/outlets.map", input: uneven) == CommandResult {
+    expect run_command("testdata/plain/outlets.map", input: uneven) == CommandResult {
       exit_code: 2,
       stderr: "advisor: FOLDER has to be a folder that exists (see --help)\n",
     }
@@ -117,7 +117,7 @@ test "a capital letter doesn't hide a server's other cord" with scenarios {
   feed = "A1 3 web\nA2 4 db\nA3 2 log\nA4 0\nA5 0.5 Web\nA6 0\nend\n"
     + "A1 3 Web\nA2 4 db\nA3 1 Web\nA4 1 db\nA5 0\nA6 0\nend\n"
   with_tool(() => {
-    expect run_command("testdata/hall", input: feed) == CommandResult {
+    expect run_command("testdata/plain", input: feed) == CommandResult {
       stdout: "reading 1: no advice: line 5 of the feed: {other_capitals}\n"
         + "reading 2: {suggested.replace("web", "Web")}\n",
     }
@@ -128,7 +128,7 @@ test "other capitals come after a line's other mistakes, and before a later line
   feed = "A1 3 web\nA2 4 db\nA3 x WEB\nA4 1 db\nA5 0\nA6 0\nend\n"
     + "A1 3 web\nA2 4 db\nA3 1 web\nA4 0 DB\nA5 x\nA6 0\nend\n"
   with_tool(() => {
-    expect run_command("testdata/hall", input: feed) == CommandResult {
+    expect run_command("testdata/plain", input: feed) == CommandResult {
       stdout: "reading 1: no advice: line 3 of the feed: "
         + "the current has to be 0 to 1000 A, with at most 3 decimals\n"
         + "reading 2: no advice: line 11 of the feed: {other_capitals}\n",
@@ -166,7 +166,7 @@ test "a server whose other cord is idle is moved last, and with a caution" with 
     + "A1 3 web\nA2 4 db\nA3 0.001 web\nA4 2 db\nA5 0\nA6 0\nend\n"
     + "A1 3 web\nA2 4 db\nA3 0 web\nA4 0 db\nA5 0\nA6 0\nend\n"
   with_tool(() => {
-    expect run_command("testdata/hall", input: feed) == CommandResult {
+    expect run_command("testdata/plain", input: feed) == CommandResult {
       stdout: "reading 1: move db from A2 (branch B1, L1) to A5 (branch B3, L3): "
         + "strip A goes from 7/2/0 A to 3/2/4 A\n"
         + "reading 2: {move_web} 7/2.001/0 A to 4/2.001/3 A\n"
@@ -178,7 +178,7 @@ test "a server whose other cord is idle is moved last, and with a caution" with 
 test "both cautions are given, and count the same as one" with scenarios {
   feed = "A1 3 web\nA2 4 db\nA3 0 web\nA4 2 log\nA5 0\nA6 0\nend\n"
   with_tool(() => {
-    expect run_command("testdata/small_breaker", input: feed) == CommandResult {
+    expect run_command("testdata/l2_rated_4", input: feed) == CommandResult {
       stdout: "reading 1: {move_web} 7/2/0 A to 4/2/3 A. {idle_caution}. "
         + "CAUTION: while it's unplugged, branch B2 of strip A may exceed its rating\n",
     }
@@ -188,7 +188,7 @@ test "both cautions are given, and count the same as one" with scenarios {
 test "one other cord that draws current is enough, on any strip" with scenarios {
   feed = "A1 3 web\nA2 4 db\nA3 0 web\nA4 2 db\nA5 0\nA6 0\nB1 1 web\nend\n"
   with_tool(() => {
-    expect run_command("testdata/third_cord", input: feed)
+    expect run_command("testdata/one_outlet_on_b", input: feed)
       == CommandResult { stdout: "reading 1: {suggested}\n" }
   })
 }
@@ -207,7 +207,7 @@ fn expect_answers(arguments: Str, turns: [(Str, Text)]) {
 }
 
 test "a move has to gain enough, unless a branch is over its rating" with scenarios {
-  expect_answers("--least-gain 0.50 testdata/three_on_l1", [
+  expect_answers("--least-gain 0.50 testdata/a7_on_l1_rated_8", [
     (
       "A1 0.5 web, A2 4 db, A7 0, A3 1 web, A4 1 db, A5 0, A6 0",
       "move web from A1 (branch B1, L1) to A5 (branch B3, L3): "
@@ -260,14 +260,14 @@ test "the least gain is written as a current in the feed is" with scenarios {
     "1000",
   )
   with_tool(() => {
-    ended = run_command("--least-gain={word} testdata/hall")
+    ended = run_command("--least-gain={word} testdata/plain")
     expect ended.exit_code == if phases.read_amps(word) is none { 2 } else { 0 }
     expect ended.stdout == ""
   })
 }
 
 test "a least gain that's too fine, or is missing, is a wrong command line" with scenarios {
-  arguments = each("--least-gain 0.0005 testdata/hall", "testdata/hall --least-gain")
+  arguments = each("--least-gain 0.0005 testdata/plain", "testdata/hall --least-gain")
   with_tool(() => {
     ended = run_command(arguments, input: uneven)
     expect ended.exit_code == 2 and ended.stdout == ""
@@ -275,7 +275,7 @@ test "a least gain that's too fine, or is missing, is a wrong command line" with
 }
 
 test "a least gain of 0 changes nothing" with scenarios {
-  expect_answers("--least-gain 0.000 testdata/hall", [
+  expect_answers("--least-gain 0.000 testdata/plain", [
     (
       "A1 0.001 web, A2 4 db, A3 1 web, A4 1 db, A5 0, A6 0",
       "{move_web} 4.001/2/0 A to 4/2/0.001 A",
@@ -285,7 +285,7 @@ test "a least gain of 0 changes nothing" with scenarios {
 }
 
 test "a least gain keeps the zeros of a whole number" with scenarios {
-  expect_answers("--least-gain 100 testdata/hall", [
+  expect_answers("--least-gain 100 testdata/plain", [
     (
       "A1 3 web, A2 4 db, A3 1 web, A4 1 db, A5 0, A6 0",
       "no move: none gains 100 A within the rules",
@@ -436,7 +436,7 @@ test "a move is seen through, whatever the capitals and the bad readings" with s
 }
 
 test "a cord that's stopped can be put back, and moved again" with scenarios {
-  expect_answers("--follow testdata/three_on_l2", [
+  expect_answers("--follow testdata/a7_on_l2", [
     (
       "A1 3 web, A2 4 db, A3 1 web, A4 1 db, A7 0, A5 0, A6 0",
       "move web from A1 (branch B1, L1) to A5 (branch B3, L3): "
@@ -464,7 +464,7 @@ test "a cord that's stopped can be put back, and moved again" with scenarios {
 }
 
 test "a cord that's out is only sent where its latest current fits" with scenarios {
-  expect_answers("--follow testdata/tight", [
+  expect_answers("--follow testdata/rated_8_5_4", [
     (
       "A1 3 web, A2 4 db, A3 1 web, A4 1 db, A5 0, A6 0",
       "move web from A1 (branch B1, L1) to A5 (branch B3, L3): "
@@ -521,7 +521,7 @@ test "the move that comes with `done` is followed next" with scenarios {
 }
 
 test "a split comes before a move that evens out the load better" with scenarios {
-  expect_answers("testdata/roomy_l1", [
+  expect_answers("testdata/a7_on_l1", [
     (
       "A1 1 web, A2 1 web, A7 4 db, A3 2 db, A4 0, A5 0, A6 0",
       "move web from A1 (branch B1, L1) to A5 (branch B3, L3): "
@@ -537,7 +537,7 @@ test "a split comes before a move that evens out the load better" with scenarios
 }
 
 test "a split is suggested however little it gains" with scenarios {
-  expect_answers("--least-gain 1 testdata/roomy_l1", [
+  expect_answers("--least-gain 1 testdata/a7_on_l1", [
     (
       "A1 0.2 web, A2 0.3 web, A7 4 db, A3 2 db, A4 0, A5 0, A6 0",
       "move web from A2 (branch B1, L1) to A5 (branch B3, L3): "
@@ -586,7 +586,7 @@ test "a split with a caution gets no preference" with scenarios {
 }
 
 test "it's only a split if all of a server's cords are on one phase" with scenarios {
-  expect_answers("testdata/roomy_l1", [
+  expect_answers("testdata/a7_on_l1", [
     (
       "A1 1 web, A2 1 web, A7 3 db, A3 1 web, A4 1 db, A5 0, A6 0",
       "move db from A7 (branch B1, L1) to A5 (branch B3, L3): "
@@ -602,7 +602,7 @@ test "it's only a split if all of a server's cords are on one phase" with scenar
 }
 
 test "a split waits until the move in hand is done" with scenarios {
-  expect_answers("--follow testdata/roomy_l1", [
+  expect_answers("--follow testdata/a7_on_l1", [
     (
       "A1 2.5 web, A2 0, A7 3 db, A3 0, A4 1 db, A5 0, A6 0",
       "move db from A7 (branch B1, L1) to A5 (branch B3, L3): "
@@ -623,7 +623,7 @@ test "a split waits until the move in hand is done" with scenarios {
 }
 
 test "a repeated move says that it splits only while it does" with scenarios {
-  expect_answers("--follow testdata/roomy_l1", [
+  expect_answers("--follow testdata/a7_on_l1", [
     (
       "A1 1 web, A2 1 web, A7 4 db, A3 2 db, A4 0, A5 0, A6 0",
       "move web from A1 (branch B1, L1) to A5 (branch B3, L3): "
@@ -645,7 +645,7 @@ test "a repeated move says that it splits only while it does" with scenarios {
 }
 
 test "a split with a caution has to gain enough" with scenarios {
-  expect_answers("--least-gain 1 testdata/roomy_l1", [
+  expect_answers("--least-gain 1 testdata/a7_on_l1", [
     (
       "A1 0.5 web, A2 0 web, A7 4 db, A3 2 db, A4 0, A5 0, A6 0",
       "no move: none gains 1 A within the rules",
@@ -682,7 +682,7 @@ const only_cord = "CAUTION: this is its only cord, so it will lose power"
 const plug_web = "waiting: web is out of A1: plug it into A5 (branch B3, L3)"
 
 test "of the readings with the most cords, the latest says which outlet is new" with scenarios {
-  expect_answers("--follow testdata/three_on_l2", [
+  expect_answers("--follow testdata/a7_on_l2", [
     (
       "A1 3 web, A2 4 db, A3 0, A4 1 log, A7 0, A5 0, A6 0",
       "{move_web} 7/1/0 A to 4/1/3 A. {only_cord}",
@@ -702,7 +702,7 @@ test "of the readings with the most cords, the latest says which outlet is new" 
 }
 
 test "the current and the spelling are the latest, even if it showed fewer cords" with scenarios {
-  expect_answers("--follow testdata/tight", [
+  expect_answers("--follow testdata/rated_8_5_4", [
     ("A1 3 web, A2 4 db, A3 1 web, A4 1 log, A5 0, A6 0", suggested),
     (
       "A1 4 Web, A2 4 db, A3 0, A4 1 log, A5 0, A6 0",

@@ -1,7 +1,7 @@
 import sim
 
 test "the real library gives each outlet's branch and phase" {
-  outlets = layout(open(grants.readable("testdata/hall")))
+  outlets = layout(open(grants.readable("testdata/l3_rated_12_8")))
   expect outlets.keys() == ["A1", "A2", "A3", "A4", "A5", "A6"]
   expect outlets.get("A5") == Branch { strip: "A", name: "B3", phase: :l3, rating: 12.8 }
 }
@@ -14,7 +14,7 @@ test "a map with a mistake is unavailable" {
 }
 
 test "the map is unavailable only until the library answers again" {
-  map = open(grants.readable("testdata/hall"))
+  map = open(grants.readable("testdata/plain"))
   MapLibrary.feeds.answer_next(each(:timed_out, :canceled, :malformed))
   expect layout(map) fails Unavailable { .. }
   expect layout(map).size == 6
@@ -23,7 +23,7 @@ test "the map is unavailable only until the library answers again" {
 // test/faulty_library.py does this from Python, and tries ratings too, which no Feed here can hold.
 test "one phase that isn't among the three makes the map unavailable" {
   sim.allow_panics(1)
-  map = open(grants.readable("testdata/hall"))
+  map = open(grants.readable("testdata/plain"))
   good = Feed { strip: "A", branch: "B1", phase: "L1", rating: 16 }
   bad = Feed { ..good, branch: "B2", phase: each("L4", "l1", "") }
   MapLibrary.feeds.answer_next(:ok(Map.of_pairs([("A1", good), ("A2", bad)])))
@@ -35,7 +35,7 @@ test "one phase that isn't among the three makes the map unavailable" {
 }
 
 test "a branch with two ratings or two phases makes the map unavailable" {
-  map = open(grants.readable("testdata/hall"))
+  map = open(grants.readable("testdata/plain"))
   one = Feed { strip: "A", branch: "B3", phase: "L3", rating: 5 }
   other = each(Feed { ..one, rating: 5.5 }, Feed { ..one, phase: "L1" })
   MapLibrary.feeds.answer_next(:ok(Map.of_pairs([("A5", one), ("A6", other)])))
@@ -53,7 +53,7 @@ test "a branch with two ratings or two phases makes the map unavailable" {
 
 // The real library refuses these first.
 test "an answer that spells a strip or a branch in two ways makes the map unavailable" {
-  map = open(grants.readable("testdata/hall"))
+  map = open(grants.readable("testdata/plain"))
   one = Feed { strip: "A", branch: "B3", phase: "L3", rating: 5 }
   other = each(Feed { ..one, strip: "a", branch: "B2" }, Feed { ..one, branch: "b3" })
   MapLibrary.feeds.answer_next(:ok(Map.of_pairs([("A5", one), ("A6", other)])))
