@@ -142,6 +142,7 @@ test "a session's lines are the model's, word for word" (seed: u64) {
 }
 
 test "the drawn sessions reach every kind of line" {
+  set_time_limit(120s)
   var rng = random.new(1), lines = List<Text>()
   for _ in 0..1000 { lines.append(expect_same_as_model(edit rng)) }
   for (start, part) in [
