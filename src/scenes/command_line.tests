@@ -1,7 +1,7 @@
 // The folder and the options, as they're typed.
 import server/scenarios { CommandResult, run_command }
 import /src/phases
-import ./common { as_feed, uneven, with_tool }
+import ./common { as_feed, expect_answers, suggested, uneven, with_tool }
 
 test "the folder is required" with scenarios {
   with_tool(() => { expect run_command("").exit_code == 2 })
@@ -16,6 +16,10 @@ test "a file in place of the folder is a wrong command line" with scenarios {
       stderr: "advisor: FOLDER has to be a folder that exists (see --help)\n",
     }
   })
+}
+
+test "the folder's path may climb out of another" with scenarios {
+  expect_answers("testdata/bad_phase/../plain", [(uneven, suggested)])
 }
 
 test "the least gain is written as a current in the feed is" with scenarios {

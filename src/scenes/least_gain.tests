@@ -27,6 +27,23 @@ test "a move has to gain enough, unless a branch is over its rating" with scenar
   ])
 }
 
+test "while a branch is over its rating, a move has to leave none over" with scenarios {
+  expect_answers("--least-gain 5 testdata/a7_on_l1_and_strip_c", [
+    (
+      "A1 9 web, A2 8 db, A7 0, A3 0, A4 0, A5 0, A6 0, C1 0, C2 0, C3 16.001 log, C4 0",
+      "no move: OVER THE BREAKER RATING: branch B1 of strip A, branch B2 of strip C",
+    ),
+    (
+      "A1 9 web, A2 8 db, A7 0, A3 1 db, A4 0, A5 0, A6 0, C1 0, C2 0, C3 16 log, C4 0",
+      "{move_db} 17/1/0 A to 9/1/8 A",
+    ),
+    (
+      "{uneven}, A7 0, C1 0, C2 0, C3 16.001 log, C4 0",
+      "no move: OVER THE BREAKER RATING: branch B2 of strip C",
+    ),
+  ])
+}
+
 test "a least gain of 0 changes nothing" with scenarios {
   expect_answers("--least-gain 0.000 testdata/plain", [
     (

@@ -1,6 +1,24 @@
 // Which move is suggested, and with which cautions.
 import server/scenarios
-import ./common { expect_answers, move_db, move_web, others_idle, suggested, uneven }
+import ./common { expect_answers, move_db, move_web, only_cord, others_idle, suggested, uneven }
+
+test "moves are ranked by their cautions and currents, and then by the map's order" with scenarios {
+  expect_answers("testdata/a7_on_l1_and_strip_c", [
+    (
+      "C4 0, C3 0, C2 3 fan, C1 3 log, A6 0, A5 0, A4 0, A3 0, A7 0, A2 2 db, A1 2 web",
+      "move log from C1 (branch B1, L1) to C3 (branch B2, L2): "
+        + "strip C goes from 6/0/0 A to 3/3/0 A. {only_cord}",
+    ),
+    (
+      "C4 0, C3 0, C2 0, C1 0, A6 0, A5 0, A4 0, A3 9 fan, A7 4 log, A2 4 db, A1 2 web",
+      "{move_db} 10/9/0 A to 6/9/4 A. {only_cord}",
+    ),
+    (
+      "C4 0, C3 0, C2 3 fan, C1 3 log, A6 0, A5 0, A4 0, A3 1 web, A7 0, A2 2 db, A1 2 web",
+      "{move_web} 4/1/0 A to 2/1/2 A",
+    ),
+  ])
+}
 
 test "without --follow, a better move replaces the last" with scenarios {
   expect_answers("testdata/plain", [
