@@ -1,4 +1,4 @@
-// Turns a layout and a reading into one line of advice.
+// Works out the advice for a layout and a reading.
 import ./outlet_map { Layout }
 import ./phases { Amps, PhaseCurrents }
 import ./readings { Mistake, Reading, Usage }
@@ -274,50 +274,6 @@ pub fn Suggestion.of(found: Survey, move: Move) -> Suggestion {
     is_split: found.judge.splits(move),
     risks: found.supplies.risks_of_unplugging(hall, cord),
   }
-}
-
-pub fn Advice.describe(self) -> Text {
-  match self {
-    :move(suggestion) => suggestion.describe()
-    :no_move([], least_gain) if least_gain > 0 =>
-      "no move: none gains {least_gain.text().without_trailing_zeros()} A within the rules"
-    :no_move([], _) => "no move: none lowers a strip's highest phase within the rules"
-    :no_move(overloaded, _) => "no move: {overload_warning(overloaded)}"
-    :map_unavailable(reason) => "no advice: the outlet map is unavailable: {reason}"
-    :bad_line(number, mistake) => "no advice: line {number} of the feed: {mistake.message}"
-    :unknown_outlet(name) => "no advice: outlet {name} isn't in the map"
-    :missing_outlet(name) => "no advice: outlet {name} isn't in the reading"
-  }
-}
-
-pub fn overload_warning(overloaded: [Branch]) -> Text {
-  "OVER THE BREAKER RATING: {overloaded.map(branch => branch.describe()).join(", ")}"
-}
-
-fn Suggestion.describe(self) -> Text {
-  from = @cord.outlet.branch.phase
-  split = if @is_split { ". This splits its cords, which are all on {from.label}" } else { "" }
-  cautions = @risks.map(risk => ". CAUTION: {caution(risk)}").join("")
-  "move {@cord.server} from {place(@cord.outlet)} to {place(@to)}: "
-    + "strip {@to.branch.strip} goes from {in_amps(@now)} to {in_amps(@after)}{split}{cautions}"
-}
-
-fn caution(risk: Risk) -> Text {
-  match risk {
-    :powers_off => "this is its only cord, so it will lose power"
-    :others_idle => "no other cord of it draws current, so it may lose power"
-    :overloads(branch) => "while it's unplugged, {branch.describe()} may exceed its rating"
-  }
-}
-
-pub fn place(outlet: Outlet) -> Text {
-  "{outlet.name} (branch {outlet.branch.name}, {outlet.branch.phase.label})"
-}
-
-fn in_amps(currents: PhaseCurrents) -> Text {
-  amps = currents / 1000
-  [amps.l1, amps.l2, amps.l3].map(each => each.to_fixed(3).without_trailing_zeros()).join("/")
-    + " A"
 }
 
 // What these claim is read straight from the map and the reading, so that a slip in `cords_of` or

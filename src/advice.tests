@@ -2,6 +2,7 @@ import random
 import ./model
 import ./phases { Amps, Phase }
 import ./samples { outlet }
+import ./wording
 
 fn reading_of(lines: [Text]) -> Reading {
   var parser = readings.Parser.new()
@@ -13,7 +14,7 @@ fn reading_of(lines: [Text]) -> Reading {
 // The advice for a reading, given as lines with commas between them.
 fn advice_for(outlets: Str, lines: Str) -> Text {
   layout = Map.of(outlets.words().list(), name => (copy name, outlet(name).branch))
-  advise(layout, reading_of(lines.split(',').map(line => copy line)), 0).describe()
+  wording.of_advice(advise(layout, reading_of(lines.split(',').map(line => copy line)), 0))
 }
 
 expect advice_for("A1x A1y A2x A2y A3x", "A3x 0, A1x 2.5 web, A1y 4.125 db, A2x 1 web, A2y 1 db")
@@ -97,7 +98,7 @@ fn draw_hall(edit rng: random.Rng) -> DrawnHall {
 
 // Goes from the feed's text to the line that's printed, and returns that.
 fn expect_same_as_model(hall: DrawnHall, least_gain: Int = 0) -> Text {
-  line = advise(hall.layout, reading_of(hall.lines), amps(least_gain)).describe()
+  line = wording.of_advice(advise(hall.layout, reading_of(hall.lines), amps(least_gain)))
   expect line == model.advice(hall.cords, hall.free, least_gain)
   line
 }

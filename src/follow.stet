@@ -414,35 +414,3 @@ pub fn remember(edit memory: Memory, given: Reply, reading: Reading) {
     else => {}
   }
 }
-
-pub fn Reply.describe(self) -> Text {
-  match self {
-    :plain(given) => given.describe()
-    :withdrawn(last, fresh) =>
-      "withdrawn: {last.cord.server} from {last.cord.outlet.name} to {last.to.name}; "
-        + fresh.describe()
-    :done(last, plugged, fresh) => {
-      instead = if plugged.name == last.to.name { "" } else { ", not {last.to.name}" }
-      "done: {last.cord.server} is in {plugged.name}{instead}; {fresh.describe()}"
-    }
-    :stop(last, plugged, overloaded) =>
-      "stop: {last.cord.server} in {plugged.name} shares {plugged.branch.phase.label} "
-        + "with another of its cords{any_warning(overloaded)}"
-    :waiting(last, safe, overloaded) =>
-      "waiting: {last.cord.server} is out of {last.cord.outlet.name}: "
-        + "{where_to_plug(last, safe)}{any_warning(overloaded)}"
-  }
-}
-
-fn where_to_plug(last: Suggestion, safe: Outlet?) -> Text {
-  match safe {
-    some(outlet) if outlet.name == last.cord.outlet.name =>
-      "plug it back into {advice.place(outlet)}"
-    some(outlet) => "plug it into {advice.place(outlet)}"
-    none => "neither {last.to.name} nor {last.cord.outlet.name} is safe"
-  }
-}
-
-fn any_warning(overloaded: [Branch]) -> Text {
-  if overloaded.is_empty() { "" } else { "; {advice.overload_warning(overloaded)}" }
-}

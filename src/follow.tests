@@ -4,6 +4,7 @@ import ./model
 import ./names { Name }
 import ./phases { Phase }
 import ./wiring { Cord }
+import ./wording
 
 // `server` is a number, and each reading spells it in its own way.
 data Load { server: Int, current: Amps }
@@ -120,7 +121,7 @@ fn expect_same_as_model(edit rng: random.Rng) -> List<Text> {
 
     given = reply(view.layout, view.reading, least_gain, memory)
     remember(edit memory, given, view.reading)
-    expect given.describe() == expected
+    expect wording.of_reply(given) == expected
     lines.push(expected)
 
     // The technician may not have noticed that a move was withdrawn.

@@ -10,6 +10,7 @@ import ./follow { Memory, Reply }
 import ./outlet_map { OutletMap }
 import ./phases { Amps }
 import ./readings
+import ./wording
 
 // Suggests cord moves that even out a power strip's phases. Reads currents from standard input.
 data Options {
@@ -42,7 +43,7 @@ fn respond(map: OutletMap, outcome: readings.Outcome, least_gain: Amps, memory: 
 }
 
 fn advice_line(count: Int, given: Reply) -> Text {
-  "reading {count}: {printf.replace_control_chars(given.describe())}\n"
+  "reading {count}: {printf.replace_control_chars(wording.of_reply(given))}\n"
 }
 
 // Apart from --help, nothing else is printed, so all advice comes from `respond`.
