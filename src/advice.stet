@@ -2,10 +2,11 @@
 import ./outlet_map { Layout }
 import ./phases { Amps, PhaseCurrents }
 import ./readings { Mistake, Reading, Usage }
-import ./risks { Risk, Supplies }
-import ./rules { Judge, Move }
+import ./risks { Risk }
+import ./rules { Move }
 import ./search
-import ./wiring { Branch, Cord, Outlet, Wiring, branch_load, phase_load }
+import ./surveys { Mismatch, Survey, cords_in, cords_of, is_free, matches }
+import ./wiring { Branch, Cord, Outlet, branch_load, phase_load }
 
 // `now` and `after` are the currents of the cord's strip.
 pub data Suggestion {
@@ -22,34 +23,7 @@ pub type Advice =
   | no_move(overloaded: List<Branch>, least_gain: Amps)
   | map_unavailable(reason: Text)
   | bad_line(number: Int, Mistake)
-  | unknown_outlet(Text)
-  | missing_outlet(Text)
-
-// The reading has a line for every outlet in the map, and for no other.
-pub spec fn matches(layout: Layout, reading: Reading) -> Bool {
-  every name: Text { layout.has(name) == reading.has(name) }
-}
-
-// Every cord in the reading, idle or not, on the branch that the map gives its outlet.
-pub spec fn cords_of(layout: Layout, reading: Reading) -> [Cord] {
-  cords_in(layout.entry_list(), reading)
-}
-
-spec fn cords_in(outlets: [MapEntry<Text, Branch>], reading: Reading) -> [Cord] {
-  outlets.filter_map(entry => match reading.get(entry.key) {
-    some(:powers(server, current)) => Cord {
-      server,
-      outlet: Outlet { name: entry.key, branch: entry.value },
-      current,
-    }
-    some(:free) | none => none
-  })
-}
-
-// The map has this outlet on this branch, and the reading shows no cord in it.
-pub spec fn is_free(layout: Layout, reading: Reading, outlet: Outlet) -> Bool {
-  layout.get(outlet.name) == outlet.branch and reading.get(outlet.name) is some(:free)
-}
+  | mismatch(Mismatch)
 
 // It moves one of these cords by the rules, and shows the strip's true currents before and after.
 // It says that it's a split just if it is one.
@@ -136,53 +110,9 @@ pub fn advise(layout: Layout, reading: Reading, least_gain: Amps) -> Advice {
     }
   }
 
-  found = survey(layout, reading) catch mismatch { return mismatch }
+  found = surveys.survey(layout, reading) catch mismatch { return :mismatch(mismatch) }
   proof backups_are_in_the_reading(layout, reading)
   suggest(found, least_gain)
-}
-
-// A reading, laid over the map. The cords and the free outlets are in the map's order.
-pub data Survey { judge: Judge, supplies: Supplies, free: List<Outlet> }
-
-pub spec fn Survey.is_of(self, layout: Layout, reading: Reading) -> Bool {
-  @judge.hall.cords == cords_of(layout, reading)
-    and @supplies.is_of(@judge.hall.cords)
-    and every outlet: Outlet { @free.has(outlet) == is_free(layout, reading, outlet) }
-}
-
-// If the two don't match, it fails with the advice that says so.
-pub fn survey(layout: Layout, reading: Reading) -> Survey {
-  claim if matches(layout, reading) {
-    succeeds and result.is_of(layout, reading)
-  } else {
-    fails Advice.unknown_outlet(_) or fails Advice.missing_outlet(_)
-  }
-
-  for name, _ in reading {
-    if not layout.has(name) { fail Advice.unknown_outlet(name) }
-  }
-
-  var hall = Wiring.new(), free = List<Outlet>()
-  for name, branch in layout {
-    invariant hall.cords + cords_in(_rest.entry_list(), reading) == cords_of(layout, reading)
-    invariant every outlet in free { is_free(layout, reading, outlet) }
-
-    invariant every outlet: Outlet {
-      if is_free(layout, reading, outlet) and not _rest.has(outlet.name) { free.has(outlet) }
-    }
-
-    outlet = Outlet { name, branch }
-    match reading.get(name) {
-      some(:powers(server, current)) => hall.plug(Cord { server, outlet, current })
-      some(:free) => free.push(outlet)
-      // It may hold a server's other cord, or a load that its branch has to carry.
-      none => fail Advice.missing_outlet(name)
-    }
-  }
-
-  prove hall.cords == cords_of(layout, reading)
-  supplies = Supplies.of(hall)
-  Survey { judge: Judge.new(hall), supplies, free }
 }
 
 // A server draws more than one of its cords does just when another of its outlets shows a current.

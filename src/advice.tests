@@ -137,5 +137,6 @@ test "with a least gain, the advice is the model's too" {
 test "a reading with any one line left out gets no advice" (seed: u64) {
   var rng = random.new(seed), hall = draw_hall(edit rng)
   lost = hall.lines.pop() else return
-  expect advise(hall.layout, reading_of(hall.lines), 0) == :missing_outlet(lost.cut(' ').0)
+  expect advise(hall.layout, reading_of(hall.lines), 0)
+    == :mismatch(:missing_outlet(lost.cut(' ').0))
 }

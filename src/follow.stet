@@ -1,9 +1,10 @@
 // Sees the last suggested move through, from one reading to the next, and watches a withdrawn one.
-import ./advice { Advice, Suggestion, Survey, cords_of }
+import ./advice { Advice, Suggestion }
 import ./outlet_map { Layout }
 import ./phases { Amps, Phase }
 import ./readings { Reading, Usage }
 import ./rules { Move }
+import ./surveys { Survey, cords_of }
 import ./wiring { Branch, Cord, Outlet, Wiring, branch_load }
 import ./risks
 
@@ -77,7 +78,7 @@ spec fn is_spare(layout: Layout, reading: Reading, move: Suggestion, outlet: Out
 
 // It's free, on a phase with none of the cord's server, and on a branch with room for the cord.
 spec fn can_take(layout: Layout, reading: Reading, outlet: Outlet, cord: Cord) -> Bool {
-  advice.is_free(layout, reading, outlet)
+  surveys.is_free(layout, reading, outlet)
     and has_phase_to_itself(layout, reading, cord.server, outlet)
     and branch_load(cords_of(layout, reading), outlet.branch) + cord.current.units
       <= outlet.branch.rating.units
@@ -128,7 +129,8 @@ pub fn reply(layout: Layout, reading: Reading, least_gain: Amps, memory: Memory)
   // The watched move only takes over if its cord is out, and nothing else comes first.
   claim identical(result, {
     given = see_through(layout, reading, least_gain, memory.in_hand)
-    comes_first = not advice.matches(layout, reading) or given is :waiting(_, _, _) | :stop(_, _, _)
+    comes_first =
+      not surveys.matches(layout, reading) or given is :waiting(_, _, _) | :stop(_, _, _)
     if is_out_of(reading, memory.watched) and not comes_first {
       see_through(layout, reading, least_gain, memory.watched)
     } else {
@@ -149,7 +151,7 @@ fn see_through(layout: Layout, reading: Reading, least_gain: Amps, followed: Fol
   proved require outlet_map.has_one_spelling(layout), readings.has_one_spelling(reading)
 
   // All advice that isn't a repeat is what the reading would get without `--follow`.
-  claim if followed is none or not advice.matches(layout, reading) {
+  claim if followed is none or not surveys.matches(layout, reading) {
     result is :plain(given) and identical(given, advice.advise(layout, reading, least_gain))
   }
 
@@ -158,17 +160,17 @@ fn see_through(layout: Layout, reading: Reading, least_gain: Amps, followed: Fol
   }
 
   // A repeat is the same move, and keeps all the rules on this reading and this map.
-  claim if followed is some(last) and advice.matches(layout, reading) and result is :plain(given) {
+  claim if followed is some(last) and surveys.matches(layout, reading) and result is :plain(given) {
     given is :move(again)
       and is_same_move(again, last.move)
       and again.is_right_for(cords_of(layout, reading))
-      and advice.is_free(layout, reading, again.to)
+      and surveys.is_free(layout, reading, again.to)
       and again.warns_of_power() == not advice.has_other_power(reading, again.cord)
       and again.risks.is_empty() == risks.has_no_risk(cords_of(layout, reading), again.cord)
   }
 
   // `waiting` has no advice in it, so no move is suggested while the cord is out.
-  claim if followed is some(last) and advice.matches(layout, reading) {
+  claim if followed is some(last) and surveys.matches(layout, reading) {
     (result is :waiting(_, _, _)) == is_out(reading, last)
   }
 
@@ -201,7 +203,7 @@ fn see_through(layout: Layout, reading: Reading, least_gain: Amps, followed: Fol
   }
 
   some(last) = followed else return :plain(advice.advise(layout, reading, least_gain))
-  found = advice.survey(layout, reading) catch mismatch { return :plain(mismatch) }
+  found = surveys.survey(layout, reading) catch mismatch { return :plain(:mismatch(mismatch)) }
   cord = last.move.cord
   if has_server(reading, cord.outlet.name, cord.server) {
     proof advice.backups_are_in_the_reading(layout, reading)
@@ -252,7 +254,7 @@ fn has_cord_out(reading: Reading, followed: Followed?) -> Bool {
 
 // Where a cord has gone, once it has left its old outlet. None if it's out.
 fn new_outlet(layout: Layout, reading: Reading, last: Followed) -> Outlet? {
-  proved require advice.matches(layout, reading)
+  proved require surveys.matches(layout, reading)
   proved require not is_in(reading, last.move.cord.server, last.move.cord.outlet.name)
   claim (result is none) == is_out(reading, last)
   claim if result is some(outlet) {

@@ -33,8 +33,8 @@ pub fn of_advice(given: Advice) -> Text {
     :no_move(overloaded, _) => "no move: {overload_warning(overloaded)}"
     :map_unavailable(reason) => "no advice: the outlet map is unavailable: {reason}"
     :bad_line(number, mistake) => "no advice: line {number} of the feed: {mistake.message}"
-    :unknown_outlet(name) => "no advice: outlet {name} isn't in the map"
-    :missing_outlet(name) => "no advice: outlet {name} isn't in the reading"
+    :mismatch(:unknown_outlet(name)) => "no advice: outlet {name} isn't in the map"
+    :mismatch(:missing_outlet(name)) => "no advice: outlet {name} isn't in the reading"
   }
 }
 
