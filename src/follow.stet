@@ -6,7 +6,6 @@ import ./readings { Reading, Usage }
 import ./rules { Move }
 import ./surveys { Survey, cords_of }
 import ./wiring { Branch, Cord, Outlet, Wiring, branch_load }
-import ./risks
 
 // The move as it was last suggested. Of the readings that have given it since it was fresh advice,
 // `fullest` is the latest of those that showed its server with the most cords.
@@ -161,12 +160,7 @@ fn see_through(layout: Layout, reading: Reading, least_gain: Amps, followed: Fol
 
   // A repeat is the same move, and keeps all the rules on this reading and this map.
   claim if followed is some(last) and surveys.matches(layout, reading) and result is :plain(given) {
-    given is :move(again)
-      and is_same_move(again, last.move)
-      and again.is_right_for(cords_of(layout, reading))
-      and surveys.is_free(layout, reading, again.to)
-      and again.warns_of_power() == not advice.has_other_power(reading, again.cord)
-      and again.risks.is_empty() == risks.has_no_risk(cords_of(layout, reading), again.cord)
+    given is :move(again) and is_same_move(again, last.move) and again.is_sound(layout, reading)
   }
 
   // `waiting` has no advice in it, so no move is suggested while the cord is out.
@@ -196,17 +190,13 @@ fn see_through(layout: Layout, reading: Reading, least_gain: Amps, followed: Fol
   }
 
   claim if result is :waiting(_, _, overloaded) | :stop(_, _, overloaded) {
-    every branch: Branch {
-      overloaded.has(branch)
-        == (branch_load(cords_of(layout, reading), branch) > branch.rating.units)
-    }
+    wiring.are_the_overloaded(overloaded, cords_of(layout, reading))
   }
 
   some(last) = followed else return :plain(advice.advise(layout, reading, least_gain))
   found = surveys.survey(layout, reading) catch mismatch { return :plain(:mismatch(mismatch)) }
   cord = last.move.cord
   if has_server(reading, cord.outlet.name, cord.server) {
-    proof advice.backups_are_in_the_reading(layout, reading)
     return repeat_or_withdraw(found, least_gain, last.move)
   }
 

@@ -59,9 +59,7 @@ pub spec fn is_split(cords: [Cord], move: Move) -> Bool {
 
 // Judges moves in one wiring, each in a few lookups.
 pub type Judge { pub readonly hall: Wiring, pub readonly overloaded: List<Branch> }
-  claim every branch: Branch {
-    @overloaded.has(branch) == (branch_load(@hall.cords, branch) > branch.rating.units)
-  }
+  claim wiring.are_the_overloaded(@overloaded, @hall.cords)
 
 pub fn Judge.new(take hall: Wiring) -> Judge {
   claim result.hall.cords == hall.cords

@@ -46,6 +46,13 @@ pub spec fn branch_load(cords: [Cord], branch: Branch) -> Int {
   cords.sum(cord => if cord.outlet.branch == branch { cord.current.units } else { 0 })
 }
 
+// These are just the branches that draw more than their breakers are rated for.
+pub spec fn are_the_overloaded(branches: [Branch], cords: [Cord]) -> Bool {
+  every branch: Branch {
+    branches.has(branch) == (branch_load(cords, branch) > branch.rating.units)
+  }
+}
+
 // The milliamps that a server draws through all of its cords.
 pub spec fn server_load(cords: [Cord], server: Text) -> Int {
   cords.sum(cord => if cord.server == server { cord.current.units } else { 0 })
@@ -119,11 +126,8 @@ pub fn Wiring.has_all_cords_on(self, server: Text, phase: Phase) -> Bool {
     and Phase.all.all(other => other == phase or not @has_cord_on(server, other))
 }
 
-// The branches that draw more than their breakers are rated for.
 pub fn Wiring.overloaded(self) -> List<Branch> {
-  claim every branch: Branch {
-    result.has(branch) == (branch_load(@cords, branch) > branch.rating.units)
-  }
+  claim are_the_overloaded(result, @cords)
 
   @by_branch.keys().filter(branch => @load(branch) > branch.rating.units)
 }
