@@ -219,27 +219,28 @@ pub proof fn no_current_is_gained_or_lost(cords: [Cord], move: Move, strip: Text
   claim total(moved(cords, move), strip) == total(cords, strip)
 }
 
-// Whichever phase fails, the server still has power.
-spec fn survives_any_failure(cords: [Cord], server: Text) -> Bool {
+// The server has cords on two or more phases. That doesn't promise power if one phase fails, since
+// another cord's supply may be dead, or its breaker may have no room.
+spec fn is_on_several_phases(cords: [Cord], server: Text) -> Bool {
   l1 = cords_on(cords, server, :l1)
   l2 = cords_on(cords, server, :l2)
   l3 = cords_on(cords, server, :l3)
   l1 + l2 > 0 and l1 + l3 > 0 and l2 + l3 > 0
 }
 
-pub proof fn no_server_loses_its_protection(cords: [Cord], move: Move, server: Text) {
-  require keeps_rules(cords, move), survives_any_failure(cords, server)
-  claim survives_any_failure(moved(cords, move), server)
+pub proof fn no_server_ends_up_on_one_phase(cords: [Cord], move: Move, server: Text) {
+  require keeps_rules(cords, move), is_on_several_phases(cords, server)
+  claim is_on_several_phases(moved(cords, move), server)
 }
 
-// The splits are just the moves that protect a server which one phase could have taken down.
-pub proof fn a_split_protects_its_server(cords: [Cord], move: Move) {
+// A move is a split just if it takes its server from one phase to several.
+pub proof fn a_split_spreads_its_server(cords: [Cord], move: Move) {
   require keeps_rules(cords, move)
 
   spec server = cords[move.cord].server
   claim is_split(cords, move)
-    == (not survives_any_failure(cords, server)
-      and survives_any_failure(moved(cords, move), server))
+    == (not is_on_several_phases(cords, server)
+      and is_on_several_phases(moved(cords, move), server))
 }
 
 pub proof fn no_strip_is_worse_off(cords: [Cord], move: Move, strip: Text) {
