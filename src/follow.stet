@@ -2,14 +2,13 @@
 import ./advice { Advice, Suggestion }
 import ./outlet_map { Layout }
 import ./phases { Amps, Phase }
-import ./readings { Reading, Usage }
+import ./readings { Reading }
 import ./rules { Move }
 import ./surveys { Survey, cords_of }
+import ./tracking {
+  Followed, cords_shown, has_phase_to_itself, has_server, is_in, shares_phase, shows_cord_out,
+}
 import ./wiring { Branch, Cord, Outlet, Wiring, branch_load }
-
-// The move as it was last suggested. Of the readings that have given it since it was fresh advice,
-// `fullest` is the latest of those that showed its server with the most cords.
-pub data Followed { move: Suggestion, fullest: Reading }
 
 // `watched` is the latest move that was withdrawn, since its cord may be pulled all the same.
 pub data Memory { in_hand: Followed? = none, watched: Followed? = none }
@@ -21,41 +20,6 @@ pub type Reply =
   | done(Suggestion, plugged: Outlet, fresh: Advice)
   | stop(Suggestion, plugged: Outlet, overloaded: List<Branch>)
   | waiting(Suggestion, safe: Outlet?, overloaded: List<Branch>)
-
-// The reading shows this server in this outlet, whatever its capitals.
-spec fn is_in(reading: Reading, server: Text, outlet: Text) -> Bool {
-  reading.get(outlet) is some(:powers(name, _)) and name.lower_ascii() == server.lower_ascii()
-}
-
-spec fn cords_shown(reading: Reading, server: Text) -> Int {
-  reading.count((_, usage) => {
-    usage is :powers(name, _) and name.lower_ascii() == server.lower_ascii()
-  })
-}
-
-// The server is in neither of the move's outlets, and has fewer cords than it had.
-spec fn is_out(reading: Reading, last: Followed) -> Bool {
-  server = last.move.cord.server
-  not is_in(reading, server, last.move.cord.outlet.name)
-    and not is_in(reading, server, last.move.to.name)
-    and cords_shown(reading, server) < cords_shown(last.fullest, server)
-}
-
-spec fn is_out_of(reading: Reading, followed: Followed?) -> Bool {
-  followed is some(last) and is_out(reading, last)
-}
-
-// No outlet on this one's phase, on any strip, has the server, unless it's this one.
-spec fn has_phase_to_itself(
-  layout: Layout,
-  reading: Reading,
-  server: Text,
-  outlet: Outlet,
-) -> Bool {
-  every name, branch in layout {
-    if name != outlet.name and is_in(reading, server, name) { branch.phase != outlet.branch.phase }
-  }
-}
 
 // `was` and `cord` are as they're remembered.
 spec fn is_safe(layout: Layout, reading: Reading, was: Outlet, cord: Cord) -> Bool {
@@ -110,14 +74,14 @@ pub fn reply(layout: Layout, reading: Reading, least_gain: Amps, memory: Memory)
   proved require outlet_map.has_one_spelling(layout), readings.has_one_spelling(reading)
 
   // No move is suggested while either cord is out.
-  claim if is_out_of(reading, memory.in_hand) or is_out_of(reading, memory.watched) {
+  claim if shows_cord_out(reading, memory.in_hand) or shows_cord_out(reading, memory.watched) {
     result.advice() is not some(:move(_))
   }
 
   // A cord that's being waited for belongs to the move that `remember` then has in hand.
   claim if result is :waiting(move, _, _) {
-    followed = if is_out_of(reading, memory.in_hand) { memory.in_hand } else { memory.watched }
-    followed is some(last) and identical(last.move, move) and is_out(reading, last)
+    followed = if shows_cord_out(reading, memory.in_hand) { memory.in_hand } else { memory.watched }
+    followed is some(last) and identical(last.move, move) and shows_cord_out(reading, last)
   }
 
   // Wherever a cord is sent, it neither joins another of its server's nor overloads a branch.
@@ -130,7 +94,7 @@ pub fn reply(layout: Layout, reading: Reading, least_gain: Amps, memory: Memory)
     given = see_through(layout, reading, least_gain, memory.in_hand)
     comes_first =
       not surveys.matches(layout, reading) or given is :waiting(_, _, _) | :stop(_, _, _)
-    if is_out_of(reading, memory.watched) and not comes_first {
+    if shows_cord_out(reading, memory.watched) and not comes_first {
       see_through(layout, reading, least_gain, memory.watched)
     } else {
       given
@@ -138,7 +102,9 @@ pub fn reply(layout: Layout, reading: Reading, least_gain: Amps, memory: Memory)
   })
 
   given = see_through(layout, reading, least_gain, memory.in_hand)
-  if given.advice() is some(:move(_) | :no_move(_, _)) and has_cord_out(reading, memory.watched) {
+  if given.advice() is some(:move(_) | :no_move(_, _))
+      and memory.watched is some(watched)
+      and watched.has_cord_out(reading) {
     return see_through(layout, reading, least_gain, memory.watched)
   }
 
@@ -165,7 +131,7 @@ fn see_through(layout: Layout, reading: Reading, least_gain: Amps, followed: Fol
 
   // `waiting` has no advice in it, so no move is suggested while the cord is out.
   claim if followed is some(last) and surveys.matches(layout, reading) {
-    (result is :waiting(_, _, _)) == is_out(reading, last)
+    (result is :waiting(_, _, _)) == shows_cord_out(reading, last)
   }
 
   claim if result is :waiting(move, safe, _) {
@@ -200,81 +166,19 @@ fn see_through(layout: Layout, reading: Reading, least_gain: Amps, followed: Fol
     return repeat_or_withdraw(found, least_gain, last.move)
   }
 
-  plugged = new_outlet(layout, reading, last) else {
+  if last.has_cord_out(reading) {
     safe = safe_outlet(layout, reading, found.judge.hall, last.move.to, cord)
       else safe_outlet(layout, reading, found.judge.hall, cord.outlet, cord)
       else spare_outlet(layout, reading, found, last.move)
     return :waiting(last.move, safe, found.judge.overloaded)
   }
 
+  plugged = last.new_outlet(layout, reading)
   if shares_phase(layout, reading, cord.server, plugged) {
     :stop(last.move, plugged, found.judge.overloaded)
   } else {
     :done(last.move, plugged, advice.suggest(found, least_gain))
   }
-}
-
-// Two readings may spell a server with different capitals.
-fn is_server(usage: Usage, server: Text) -> Bool {
-  usage is :powers(name, _) and name.lower_ascii() == server.lower_ascii()
-}
-
-fn has_server(reading: Reading, outlet: Text, server: Text) -> Bool {
-  reading.get(outlet) is some(usage) and is_server(usage, server)
-}
-
-fn cord_count(reading: Reading, server: Text) -> Int {
-  reading.count((_, usage) => is_server(usage, server))
-}
-
-fn has_lost_a_cord(reading: Reading, last: Followed) -> Bool {
-  server = last.move.cord.server
-  cord_count(reading, server) < cord_count(last.fullest, server)
-}
-
-fn has_cord_out(reading: Reading, followed: Followed?) -> Bool {
-  claim result == is_out_of(reading, followed)
-
-  some(last) = followed else return false
-  server = last.move.cord.server
-  not has_server(reading, last.move.cord.outlet.name, server)
-    and not has_server(reading, last.move.to.name, server)
-    and has_lost_a_cord(reading, last)
-}
-
-// Where a cord has gone, once it has left its old outlet. None if it's out.
-fn new_outlet(layout: Layout, reading: Reading, last: Followed) -> Outlet? {
-  proved require surveys.matches(layout, reading)
-  proved require not is_in(reading, last.move.cord.server, last.move.cord.outlet.name)
-  claim (result is none) == is_out(reading, last)
-  claim if result is some(outlet) {
-    layout.get(outlet.name) == outlet.branch and is_in(reading, last.move.cord.server, outlet.name)
-  }
-
-  server = last.move.cord.server
-  asked = last.move.to.name
-  if layout.get(asked) is some(branch) and has_server(reading, asked, server) {
-    return Outlet { name: asked, branch }
-  }
-
-  if has_lost_a_cord(reading, last) { return none }
-  for name, branch in layout {
-    if has_server(reading, name, server) and not has_server(last.fullest, name, server) {
-      return Outlet { name, branch }
-    }
-  }
-
-  panic("the server has left one outlet and has no fewer cords, so it has a new one")
-}
-
-fn shares_phase(layout: Layout, reading: Reading, server: Text, outlet: Outlet) -> Bool {
-  claim result == not has_phase_to_itself(layout, reading, server, outlet)
-
-  layout.any((name, branch) => {
-    branch.phase == outlet.branch.phase
-      and name != outlet.name
-      and has_server(reading, name, server)
-  })
 }
 
 // The outlet as the map now has it, if the cord that's out may go there.
@@ -357,7 +261,7 @@ spec fn fuller(in_hand: Followed?, reading: Reading) -> Reading {
 
 pub fn remember(edit memory: Memory, given: Reply, reading: Reading) {
   // A `waiting` that isn't for the move in hand is for the watched one, which replaces it.
-  spec is_taken_up = given is :waiting(_, _, _) and not is_out_of(reading, old memory.in_hand)
+  spec is_taken_up = given is :waiting(_, _, _) and not shows_cord_out(reading, old memory.in_hand)
   spec latest = if given is :withdrawn(_, _) { old memory.in_hand } else { old memory.watched }
   spec is_suggested_again =
     given.advice() is some(:move(move)) and latest?.move.cord.outlet.name == move.cord.outlet.name
@@ -384,7 +288,7 @@ pub fn remember(edit memory: Memory, given: Reply, reading: Reading) {
   match given {
     :withdrawn(_, _) => memory.watched = memory.in_hand
     :done(_, _, _) => memory.watched = none
-    :waiting(_, _, _) if not has_cord_out(reading, memory.in_hand) =>
+    :waiting(_, _, _) if not (memory.in_hand is some(last) and last.has_cord_out(reading)) =>
       memory.in_hand = memory.watched.take()
     else => {}
   }
@@ -396,7 +300,7 @@ pub fn remember(edit memory: Memory, given: Reply, reading: Reading) {
       // While a move is in hand, a plain one is its repeat.
       if given is :plain(_)
           and edit memory.in_hand is some(last)
-          and has_lost_a_cord(reading, last) {
+          and last.has_lost_a_cord(reading) {
         last.move = move
       } else {
         memory.in_hand = Followed { move, fullest: reading }

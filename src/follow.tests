@@ -3,6 +3,7 @@ import random
 import ./model
 import ./names { Name }
 import ./phases { Phase }
+import ./readings { Usage }
 import ./wiring { Cord }
 import ./wording
 
