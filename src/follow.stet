@@ -1,14 +1,15 @@
 // Sees the last suggested move through, from one reading to the next, and watches a withdrawn one.
 import ./advice { Advice, Suggestion }
+import ./offers
 import ./outlet_map { Layout }
-import ./phases { Amps, Phase }
+import ./phases { Amps }
 import ./readings { Reading }
 import ./rules { Move }
 import ./surveys { Survey, cords_of }
 import ./tracking {
   Followed, cords_shown, has_phase_to_itself, has_server, is_in, shares_phase, shows_cord_out,
 }
-import ./wiring { Branch, Cord, Outlet, Wiring, branch_load }
+import ./wiring { Branch, Outlet }
 
 // `watched` is the latest move that was withdrawn, since its cord may be pulled all the same.
 pub data Memory { in_hand: Followed? = none, watched: Followed? = none }
@@ -21,53 +22,10 @@ pub type Reply =
   | stop(Suggestion, plugged: Outlet, overloaded: List<Branch>)
   | waiting(Suggestion, safe: Outlet?, overloaded: List<Branch>)
 
-// `was` and `cord` are as they're remembered.
-spec fn is_safe(layout: Layout, reading: Reading, was: Outlet, cord: Cord) -> Bool {
-  layout.get(was.name) is some(branch)
-    and branch.strip == was.branch.strip
-    and branch.phase == was.branch.phase
-    and reading.get(was.name) is some(:free)
-    and has_phase_to_itself(layout, reading, cord.server, was)
-    and branch_load(cords_of(layout, reading), branch) + cord.current.units <= branch.rating.units
-}
-
-// An outlet of the map, other than the move's own two, that could take its cord.
-spec fn is_spare(layout: Layout, reading: Reading, move: Suggestion, outlet: Outlet) -> Bool {
-  outlet.name != move.to.name
-    and outlet.name != move.cord.outlet.name
-    and outlet.branch.strip == move.to.branch.strip
-    and can_take(layout, reading, outlet, move.cord)
-}
-
-// It's free, on a phase with none of the cord's server, and on a branch with room for the cord.
-spec fn can_take(layout: Layout, reading: Reading, outlet: Outlet, cord: Cord) -> Bool {
-  surveys.is_free(layout, reading, outlet)
-    and has_phase_to_itself(layout, reading, cord.server, outlet)
-    and branch_load(cords_of(layout, reading), outlet.branch) + cord.current.units
-      <= outlet.branch.rating.units
-}
-
-// It's a spare outlet, on the move's new phase if any is, and it's only none if there isn't one.
-spec fn is_best_spare(layout: Layout, reading: Reading, move: Suggestion, offer: Outlet?) -> Bool {
-  (if offer is some(outlet) { is_spare(layout, reading, move, outlet) }) and every other: Outlet {
-    if is_spare(layout, reading, move, other) {
-      offer is some(outlet)
-        and if other.branch.phase == move.to.branch.phase {
-          outlet.branch.phase == other.branch.phase
-        }
-    }
-  }
-}
-
 spec fn is_same_move(one: Suggestion, other: Suggestion) -> Bool {
   one.cord.server.lower_ascii() == other.cord.server.lower_ascii()
     and one.cord.outlet.name == other.cord.outlet.name
     and one.to.name == other.to.name
-}
-
-// The outlet of this name, on the branch that the map now gives it.
-spec fn on_map(layout: Layout, name: Text) -> Outlet? {
-  layout.get(name).map(branch => Outlet { name, branch })
 }
 
 pub fn reply(layout: Layout, reading: Reading, least_gain: Amps, memory: Memory) -> Reply {
@@ -86,7 +44,7 @@ pub fn reply(layout: Layout, reading: Reading, least_gain: Amps, memory: Memory)
 
   // Wherever a cord is sent, it neither joins another of its server's nor overloads a branch.
   claim if result is :waiting(move, some(outlet), _) {
-    can_take(layout, reading, outlet, move.cord)
+    offers.can_take(layout, reading, outlet, move.cord)
   }
 
   // The watched move only takes over if its cord is out, and nothing else comes first.
@@ -137,13 +95,7 @@ fn see_through(layout: Layout, reading: Reading, least_gain: Amps, followed: Fol
   claim if result is :waiting(move, safe, _) {
     followed is some(last)
       and identical(last.move, move)
-      and if is_safe(layout, reading, move.to, move.cord) {
-        safe == on_map(layout, move.to.name)
-      } else if is_safe(layout, reading, move.cord.outlet, move.cord) {
-        safe == on_map(layout, move.cord.outlet.name)
-      } else {
-        is_best_spare(layout, reading, move, safe)
-      }
+      and offers.is_best_offer(layout, reading, move, safe)
   }
 
   claim if result is :done(move, plugged, _) | :stop(move, plugged, _) {
@@ -167,9 +119,7 @@ fn see_through(layout: Layout, reading: Reading, least_gain: Amps, followed: Fol
   }
 
   if last.has_cord_out(reading) {
-    safe = safe_outlet(layout, reading, found.judge.hall, last.move.to, cord)
-      else safe_outlet(layout, reading, found.judge.hall, cord.outlet, cord)
-      else spare_outlet(layout, reading, found, last.move)
+    safe = offers.offer(layout, reading, found, last.move)
     return :waiting(last.move, safe, found.judge.overloaded)
   }
 
@@ -179,40 +129,6 @@ fn see_through(layout: Layout, reading: Reading, least_gain: Amps, followed: Fol
   } else {
     :done(last.move, plugged, advice.suggest(found, least_gain))
   }
-}
-
-// The outlet as the map now has it, if the cord that's out may go there.
-fn safe_outlet(layout: Layout, reading: Reading, hall: Wiring, was: Outlet, cord: Cord) -> Outlet? {
-  proved require hall.cords == cords_of(layout, reading)
-  claim result == if is_safe(layout, reading, was, cord) { on_map(layout, was.name) } else { none }
-
-  branch = try layout.get(was.name)
-  outlet = Outlet { name: was.name, branch }
-  if branch.strip != was.branch.strip or branch.phase != was.branch.phase { return none }
-  if reading.get(outlet.name) is not some(:free) { return none }
-  if shares_phase(layout, reading, cord.server, outlet) { return none }
-  if hall.load(branch) + cord.current.units > branch.rating.units { return none }
-  outlet
-}
-
-fn spare_outlet(layout: Layout, reading: Reading, found: Survey, move: Suggestion) -> Outlet? {
-  proved require found.is_of(layout, reading)
-  claim is_best_spare(layout, reading, move, result)
-
-  taken = Phase.all.filter(phase => layout.any((name, branch) => {
-    branch.phase == phase and has_server(reading, name, move.cord.server)
-  }))
-
-  spares = found.free.filter(outlet => {
-    outlet.name != move.to.name
-      and outlet.name != move.cord.outlet.name
-      and outlet.branch.strip == move.to.branch.strip
-      and not taken.has(outlet.branch.phase)
-      and found.judge.hall.load(outlet.branch) + move.cord.current.units
-        <= outlet.branch.rating.units
-  })
-
-  spares.first_where(outlet => outlet.branch.phase == move.to.branch.phase) else spares.first()
 }
 
 fn repeat_or_withdraw(found: Survey, least_gain: Amps, last: Suggestion) -> Reply {

@@ -96,5 +96,7 @@ fn cord_count(reading: Reading, server: Text) -> Int {
 }
 
 fn is_server(usage: Usage, server: Text) -> Bool {
-  usage is :powers(name, _) and name.lower_ascii() == server.lower_ascii()
+  claim result == (usage is :powers(name, _) and name.lower_ascii() == server.lower_ascii())
+
+  usage is :powers(name, _) and name.equals_no_case_ascii(server)
 }
