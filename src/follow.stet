@@ -14,13 +14,18 @@ import ./wiring { Branch, Outlet }
 // `watched` is the latest move that was withdrawn, since its cord may be pulled all the same.
 pub data Memory { in_hand: Followed? = none, watched: Followed? = none }
 
-// The Suggestion in a case is the remembered one.
+// Which of the two remembered moves is meant.
+pub type Role = in_hand | watched
+
+// `plain` has what the reading would get without `--follow`, and `repeat` has the move in hand as
+// this reading gives it. The Suggestion in any other case is the remembered one.
 pub type Reply =
   | plain(Advice)
+  | repeat(Suggestion)
   | withdrawn(Suggestion, fresh: Advice)
   | done(Suggestion, plugged: Outlet, fresh: Advice)
   | stop(Suggestion, plugged: Outlet, overloaded: List<Branch>)
-  | waiting(Suggestion, safe: Outlet?, overloaded: List<Branch>)
+  | waiting(Suggestion, Role, offer: Outlet?, overloaded: List<Branch>)
 
 spec fn is_same_move(one: Suggestion, other: Suggestion) -> Bool {
   one.cord.server.lower_ascii() == other.cord.server.lower_ascii()
@@ -36,66 +41,73 @@ pub fn reply(layout: Layout, reading: Reading, least_gain: Amps, memory: Memory)
     result.advice() is not some(:move(_))
   }
 
-  // A cord that's being waited for belongs to the move that `remember` then has in hand.
-  claim if result is :waiting(move, _, _) {
-    followed = if shows_cord_out(reading, memory.in_hand) { memory.in_hand } else { memory.watched }
-    followed is some(last) and identical(last.move, move) and shows_cord_out(reading, last)
+  // `waiting` is for the move in hand if its cord is out, and otherwise for the watched one.
+  claim if result is :waiting(move, role, _, _) {
+    followed = if role is :in_hand { memory.in_hand } else { memory.watched }
+    (role is :in_hand) == shows_cord_out(reading, memory.in_hand)
+      and shows_cord_out(reading, followed)
+      and followed is some(last)
+      and identical(last.move, move)
   }
 
   // Wherever a cord is sent, it neither joins another of its server's nor overloads a branch.
-  claim if result is :waiting(move, some(outlet), _) {
+  claim if result is :waiting(move, _, some(outlet), _) {
     offers.can_take(layout, reading, outlet, move.cord)
   }
 
   // The watched move only takes over if its cord is out, and nothing else comes first.
   claim identical(result, {
-    given = see_through(layout, reading, least_gain, memory.in_hand)
+    given = see_through(layout, reading, least_gain, memory.in_hand, :in_hand)
     comes_first =
-      not surveys.matches(layout, reading) or given is :waiting(_, _, _) | :stop(_, _, _)
+      not surveys.matches(layout, reading) or given is :waiting(_, _, _, _) | :stop(_, _, _)
     if shows_cord_out(reading, memory.watched) and not comes_first {
-      see_through(layout, reading, least_gain, memory.watched)
+      see_through(layout, reading, least_gain, memory.watched, :watched)
     } else {
       given
     }
   })
 
-  given = see_through(layout, reading, least_gain, memory.in_hand)
+  given = see_through(layout, reading, least_gain, memory.in_hand, :in_hand)
   if given.advice() is some(:move(_) | :no_move(_, _))
       and memory.watched is some(watched)
       and watched.has_cord_out(reading) {
-    return see_through(layout, reading, least_gain, memory.watched)
+    return see_through(layout, reading, least_gain, memory.watched, :watched)
   }
 
   given
 }
 
 // The reply if this were the only move to follow.
-fn see_through(layout: Layout, reading: Reading, least_gain: Amps, followed: Followed?) -> Reply {
+fn see_through(
+  layout: Layout,
+  reading: Reading,
+  least_gain: Amps,
+  followed: Followed?,
+  role: Role,
+) -> Reply {
   proved require outlet_map.has_one_spelling(layout), readings.has_one_spelling(reading)
+  claim (result is :plain(_)) == (followed is none or not surveys.matches(layout, reading))
 
   // All advice that isn't a repeat is what the reading would get without `--follow`.
-  claim if followed is none or not surveys.matches(layout, reading) {
-    result is :plain(given) and identical(given, advice.advise(layout, reading, least_gain))
-  }
-
-  claim if result is :withdrawn(_, fresh) | :done(_, _, fresh) {
+  claim if result is :plain(fresh) | :withdrawn(_, fresh) | :done(_, _, fresh) {
     identical(fresh, advice.advise(layout, reading, least_gain))
   }
 
   // A repeat is the same move, and keeps all the rules on this reading and this map.
-  claim if followed is some(last) and surveys.matches(layout, reading) and result is :plain(given) {
-    given is :move(again) and is_same_move(again, last.move) and again.is_sound(layout, reading)
+  claim if result is :repeat(again) {
+    followed is some(last) and is_same_move(again, last.move) and again.is_sound(layout, reading)
   }
 
   // `waiting` has no advice in it, so no move is suggested while the cord is out.
-  claim if followed is some(last) and surveys.matches(layout, reading) {
-    (result is :waiting(_, _, _)) == shows_cord_out(reading, last)
+  claim if surveys.matches(layout, reading) {
+    (result is :waiting(_, _, _, _)) == shows_cord_out(reading, followed)
   }
 
-  claim if result is :waiting(move, safe, _) {
+  claim if result is :waiting(move, its_role, offer, _) {
     followed is some(last)
       and identical(last.move, move)
-      and offers.is_best_offer(layout, reading, move, safe)
+      and its_role == role
+      and offers.is_best_offer(layout, reading, move, offer)
   }
 
   claim if result is :done(move, plugged, _) | :stop(move, plugged, _) {
@@ -107,7 +119,7 @@ fn see_through(layout: Layout, reading: Reading, least_gain: Amps, followed: Fol
         == has_phase_to_itself(layout, reading, move.cord.server, plugged)
   }
 
-  claim if result is :waiting(_, _, overloaded) | :stop(_, _, overloaded) {
+  claim if result is :waiting(_, _, _, overloaded) | :stop(_, _, overloaded) {
     wiring.are_the_overloaded(overloaded, cords_of(layout, reading))
   }
 
@@ -119,8 +131,8 @@ fn see_through(layout: Layout, reading: Reading, least_gain: Amps, followed: Fol
   }
 
   if last.has_cord_out(reading) {
-    safe = offers.offer(layout, reading, found, last.move)
-    return :waiting(last.move, safe, found.judge.overloaded)
+    offer = offers.offer(layout, reading, found, last.move)
+    return :waiting(last.move, role, offer, found.judge.overloaded)
   }
 
   plugged = last.new_outlet(layout, reading)
@@ -140,7 +152,7 @@ fn repeat_or_withdraw(found: Survey, least_gain: Amps, last: Suggestion) -> Repl
     return :withdrawn(last, fresh)
   }
 
-  :plain(:move(again))
+  :repeat(again)
 }
 
 // The move between the same two outlets, if the rules still allow it. Only the outlets' names are
@@ -160,7 +172,8 @@ fn judge_again(found: Survey, last: Suggestion) -> Suggestion? {
 fn Reply.advice(self) -> Advice? {
   match self {
     :plain(given) | :withdrawn(_, given) | :done(_, _, given) => given
-    :stop(_, _, _) | :waiting(_, _, _) => none
+    :repeat(move) => :move(move)
+    :stop(_, _, _) | :waiting(_, _, _, _) => none
   }
 }
 
@@ -176,8 +189,8 @@ spec fn fuller(in_hand: Followed?, reading: Reading) -> Reading {
 }
 
 pub fn remember(edit memory: Memory, given: Reply, reading: Reading) {
-  // A `waiting` that isn't for the move in hand is for the watched one, which replaces it.
-  spec is_taken_up = given is :waiting(_, _, _) and not shows_cord_out(reading, old memory.in_hand)
+  // The watched move replaces the one in hand once it's waited for.
+  spec is_taken_up = given is :waiting(_, :watched, _, _)
   spec latest = if given is :withdrawn(_, _) { old memory.in_hand } else { old memory.watched }
   spec is_suggested_again =
     given.advice() is some(:move(move)) and latest?.move.cord.outlet.name == move.cord.outlet.name
@@ -190,10 +203,10 @@ pub fn remember(edit memory: Memory, given: Reply, reading: Reading) {
 
   // Any move that's printed is in hand, and only `no move` leaves none.
   claim match given {
-    :plain(:move(move)) => memory.in_hand is some(now)
+    :repeat(move) => memory.in_hand is some(now)
       and identical(now.move, move)
       and identical(now.fullest, fuller(old memory.in_hand, reading))
-    :withdrawn(_, :move(move)) | :done(_, _, :move(move)) =>
+    :plain(:move(move)) | :withdrawn(_, :move(move)) | :done(_, _, :move(move)) =>
       memory.in_hand is some(now) and identical(now.move, move) and identical(now.fullest, reading)
     :plain(:no_move(_, _)) | :withdrawn(_, :no_move(_, _)) | :done(_, _, :no_move(_, _)) =>
       memory.in_hand is none
@@ -204,8 +217,7 @@ pub fn remember(edit memory: Memory, given: Reply, reading: Reading) {
   match given {
     :withdrawn(_, _) => memory.watched = memory.in_hand
     :done(_, _, _) => memory.watched = none
-    :waiting(_, _, _) if not (memory.in_hand is some(last) and last.has_cord_out(reading)) =>
-      memory.in_hand = memory.watched.take()
+    :waiting(_, :watched, _, _) => memory.in_hand = memory.watched.take()
     else => {}
   }
 
@@ -213,8 +225,7 @@ pub fn remember(edit memory: Memory, given: Reply, reading: Reading) {
     some(:move(move)) => {
       if memory.watched?.move.cord.outlet.name == move.cord.outlet.name { memory.watched = none }
 
-      // While a move is in hand, a plain one is its repeat.
-      if given is :plain(_)
+      if given is :repeat(_)
           and edit memory.in_hand is some(last)
           and last.has_lost_a_cord(reading) {
         last.move = move

@@ -8,6 +8,7 @@ import ./wiring { Branch, Outlet }
 pub fn of_reply(reply: Reply) -> Text {
   match reply {
     :plain(given) => of_advice(given)
+    :repeat(move) => of_move(move)
     :withdrawn(last, fresh) =>
       "withdrawn: {last.cord.server} from {last.cord.outlet.name} to {last.to.name}; "
         + of_advice(fresh)
@@ -18,7 +19,7 @@ pub fn of_reply(reply: Reply) -> Text {
     :stop(last, plugged, overloaded) =>
       "stop: {last.cord.server} in {plugged.name} shares {plugged.branch.phase.label} "
         + "with another of its cords{any_warning(overloaded)}"
-    :waiting(last, offer, overloaded) =>
+    :waiting(last, _, offer, overloaded) =>
       "waiting: {last.cord.server} is out of {last.cord.outlet.name}: "
         + "{where_to_plug(last, offer)}{any_warning(overloaded)}"
   }
