@@ -1,7 +1,7 @@
 // Works out the advice for a layout and a reading.
 part advice_lemmas
 
-import ./outlet_map { Layout }
+import ./layouts { Layout }
 import ./phases { Amps, PhaseCurrents }
 import ./readings { Mistake, Reading, Usage }
 import ./risks { Risk }
@@ -74,7 +74,7 @@ spec fn Suggestion.warns_of_power(self) -> Bool {
 
 pub fn advise(layout: Layout, reading: Reading, least_gain: Amps) -> Advice {
   // Names are compared exactly from here on.
-  proved require outlet_map.has_one_spelling(layout), readings.has_one_spelling(reading)
+  proved require layouts.has_one_spelling(layout), readings.has_one_spelling(reading)
   claim (result is :move(_) | :no_move(_, _)) == matches(layout, reading)
   claim if result is :move(suggestion) { suggestion.is_sound(layout, reading) }
   claim if result is :move(suggestion) {

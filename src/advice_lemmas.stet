@@ -146,7 +146,7 @@ spec fn breaker_load(cords: [Cord], strip: Text, name: Text) -> Int {
 
 // After a move, no breaker carries more than the rating that the map gives any of its outlets.
 pub proof fn no_breaker_trips(layout: Layout, reading: Reading, move: Move, outlet: Text) {
-  require outlet_map.is_consistent(layout), outlet_map.has_one_spelling(layout)
+  require layouts.is_consistent(layout), layouts.has_one_spelling(layout)
   require rules.keeps_rules(cords_of(layout, reading), move), is_free(layout, reading, move.to)
 
   spec after = rules.moved(cords_of(layout, reading), move)

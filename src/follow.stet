@@ -1,7 +1,7 @@
 // Sees the last suggested move through, from one reading to the next, and watches a withdrawn one.
 import ./advice { Advice, Suggestion }
+import ./layouts { Layout }
 import ./offers
-import ./outlet_map { Layout }
 import ./phases { Amps }
 import ./readings { Reading }
 import ./rules { Move }
@@ -34,7 +34,7 @@ spec fn is_same_move(one: Suggestion, other: Suggestion) -> Bool {
 }
 
 pub fn reply(layout: Layout, reading: Reading, least_gain: Amps, memory: Memory) -> Reply {
-  proved require outlet_map.has_one_spelling(layout), readings.has_one_spelling(reading)
+  proved require layouts.has_one_spelling(layout), readings.has_one_spelling(reading)
 
   // No move is suggested while either cord is out.
   claim if shows_cord_out(reading, memory.in_hand) or shows_cord_out(reading, memory.watched) {
@@ -85,7 +85,7 @@ fn see_through(
   followed: Followed?,
   role: Role,
 ) -> Reply {
-  proved require outlet_map.has_one_spelling(layout), readings.has_one_spelling(reading)
+  proved require layouts.has_one_spelling(layout), readings.has_one_spelling(reading)
   claim (result is :plain(_)) == (followed is none or not surveys.matches(layout, reading))
 
   // All advice that isn't a repeat is what the reading would get without `--follow`.

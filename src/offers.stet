@@ -1,6 +1,6 @@
 // Chooses the outlet to offer a cord that's out.
 import ./advice { Suggestion }
-import ./outlet_map { Layout }
+import ./layouts { Layout }
 import ./phases { Phase }
 import ./readings { Reading }
 import ./surveys { Survey, cords_of, is_free }

@@ -7,7 +7,7 @@ import threading
 from pathlib import PurePath
 
 import outletmap
-from stet import Feed, Location
+from stet import Location, ReportedBranch
 
 # Stet can't interrupt a call, so one that takes this long ends the process, which is then started
 # again. It's over the 5 s that the advisor waits, so that a slow parse can serve the next reading.
@@ -24,13 +24,13 @@ class OutletMap:
         self._granted = os.fsdecode(location.real_path)
         self._lock = threading.Lock()  # A call that timed out may still be running.
 
-    def feeds(self) -> dict[str, Feed]:
+    def branches(self) -> dict[str, ReportedBranch]:
         with self._lock:
             # Unlike a Timer, this fires even if the call never lets another thread run.
             faulthandler.dump_traceback_later(HUNG_SECONDS, exit=True)
             try:
                 loaded = outletmap.load(os.path.join(self._folder, MAP_NAME))
-                return {outlet: _feed(loaded, outlet) for outlet in loaded.outlets()}
+                return {outlet: _report(loaded, outlet) for outlet in loaded.outlets()}
             finally:
                 faulthandler.cancel_dump_traceback_later()
 
@@ -48,9 +48,9 @@ class OutletMap:
             os.close(folder)
 
 
-def _feed(loaded: outletmap.OutletMap, outlet: str) -> Feed:
+def _report(loaded: outletmap.OutletMap, outlet: str) -> ReportedBranch:
     branch = loaded.branch_of(outlet)
-    return Feed(branch.strip, branch.name, loaded.phase_of(outlet), branch.rating)
+    return ReportedBranch(branch.strip, branch.name, loaded.phase_of(outlet), branch.rating)
 
 
 def _is_shut_out_of(folder: int) -> bool:

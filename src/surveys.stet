@@ -1,5 +1,5 @@
 // Lays a reading over the map, to find which cord is on which branch, and which outlets are free.
-import ./outlet_map { Layout }
+import ./layouts { Layout }
 import ./readings { Reading }
 import ./risks { Supplies }
 import ./rules { Judge }

@@ -1,7 +1,7 @@
 // Finds where the cord of a remembered move is now. Two readings may spell its server with
 // different capitals.
 import ./advice { Suggestion }
-import ./outlet_map { Layout }
+import ./layouts { Layout }
 import ./readings { Reading, Usage }
 import ./surveys
 import ./wiring { Outlet }
