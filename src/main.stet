@@ -117,7 +117,6 @@ fn main() -> u8 {
 
   folder = options.folder.path()
   map = outlet_map.open(grants.readable(folder)) catch _ { return refuse_folder(folder) }
-  if not outlet_map.has_folder(map) { return refuse_folder(folder) }
 
   // A return would wait for the library to close, which fails if it's hung. It has nothing to save.
   tasks.quit(answer_feed(map, options))

@@ -1,10 +1,19 @@
-// Asks the Python library for the strips' layout. outlet_map.py answers the port.
+// Keeps the Python library alive, and asks it for the layout. outlet_map.py answers the port.
+//
+// The library's sandbox lets a process read only the folder that was at FOLDER's path when that
+// process started. So a folder that has been replaced is read like this:
+// 1. `open` fixes the folder's full path, once, since the working folder may be renamed.
+// 2. The library reads the map from that path for every reading, and fails if it's shut out.
+// 3. After any failed read, `restart_if_shut_out` has the library test its sandbox. If that's
+//    what stopped it, the library ends its own process, as nothing else can restart it.
+// 4. `ask_library` asks again. That starts a new process, which is let into the new folder, and
+//    `reopen` gives it the path again.
 import glue
 import grants
 import reopen
 import tasks
 import ./layouts {
-  ReportedBranch, Layout, Unavailable, has_one_spelling, is_consistent, says_the_same,
+  Layout, ReportedBranch, Unavailable, has_one_spelling, is_consistent, says_the_same,
 }
 import ./phases { Phase }
 
@@ -27,34 +36,36 @@ pub port MapLibrary {
       every _, given in reported { Phase.from_label(given.phase) is not none }
     }
 
-  // The sandbox only lets a process read the folder that was at the path as it started. This ends
-  // the process if another is there now, and fails as `branches` would if none is.
+  // Ends the process if a new one would be let into the folder and this one isn't. Fails as
+  // `branches` would if there's no folder.
   OutletMap.exit_if_shut_out(self) within 5s -> ok | failed(glue.LibraryError)
 }
 
-// The handle outlives a crash of the library, whose next process loads the file afresh. The
-// folder is located just once, since the working folder may be renamed.
-pub fn open(folder: grants.Readable) -> OutletMap {
-  location = MapLibrary.locate(folder)
-  reopen.after_crash(() => MapLibrary.open(location))
-}
+pub data NoFolder {}
 
-// A restart is wasted if the folder is replaced again during it, so one call may need several.
+type Restart = restarted | not_restarted | no_folder(reason: Text)
+
+// A restart is wasted if the folder is replaced again during it, so one reading may need several.
 const max_restarts = 20
 
-// Whether the folder was there at the start. If not, the sandbox never lets the library into one.
-pub fn has_folder(map: OutletMap) -> Bool {
-  // It may be missing for a moment, as it's replaced.
-  for _ in 0..max_restarts {
-    is_restarted = restart_if_shut_out(map) catch Unavailable(_) {
-      _ = tasks.sleep(50ms)
-      continue
-    }
+// At the start, the folder may be missing for a moment, as it's replaced. These give it a second.
+const max_looks_at_start = 20
+const pause_while_missing = 50ms
 
-    if not is_restarted { return true }
+// Waits until the library has been let into the folder. If the folder wasn't there when the program
+// started, the sandbox never allows that, even once it's been made, so this fails.
+pub fn open(folder: grants.Readable) -> OutletMap {
+  location = MapLibrary.locate(folder)
+  map = reopen.after_crash(() => MapLibrary.open(location))
+  for _ in 0..max_looks_at_start {
+    match restart_if_shut_out(map) {
+      :not_restarted => return map
+      :restarted => {}
+      :no_folder(_) => _ = tasks.sleep(pause_while_missing)
+    }
   }
 
-  false
+  fail NoFolder {}
 }
 
 pub fn layout(map: OutletMap) -> Layout {
@@ -82,8 +93,10 @@ fn ask_library(map: OutletMap) -> Layout {
   for _ in 0..max_restarts {
     match map.branches() {
       :ok(reported) => return layouts.check(reported)
-      :failed(error) => if not restart_if_shut_out(map) {
-        fail Unavailable { reason: error.message }
+      :failed(error) => match restart_if_shut_out(map) {
+        :restarted => continue
+        :not_restarted => fail Unavailable { reason: error.message }
+        :no_folder(reason) => fail Unavailable { reason }
       }
       :malformed => fail Unavailable { reason: "the library gave an impossible answer" }
       :timed_out | :canceled => fail Unavailable { reason: "the library didn't answer in time" }
@@ -93,9 +106,12 @@ fn ask_library(map: OutletMap) -> Layout {
   fail Unavailable { reason: "its folder keeps being replaced" }
 }
 
-// Returns whether the library's process has ended. Fails if there's no folder.
-fn restart_if_shut_out(map: OutletMap) -> Bool {
-  answer = tasks.isolated(() => map.exit_if_shut_out()) catch tasks.StopReport(_) { return true }
-  if answer is :failed(error) { fail Unavailable { reason: error.message } }
-  false
+fn restart_if_shut_out(map: OutletMap) -> Restart {
+  // The library can't answer once it has ended itself, so success shows up here as a crash. A real
+  // crash is just as good, since either way the next call gets a new process.
+  answer = tasks.isolated(() => map.exit_if_shut_out()) catch tasks.StopReport(_) {
+    return :restarted
+  }
+
+  if answer is :failed(error) { :no_folder(error.message) } else { :not_restarted }
 }
