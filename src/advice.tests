@@ -1,5 +1,7 @@
 import random
+import ./drawn_halls { DrawnHall, draw_amps }
 import ./model
+import ./names { Name }
 import ./phases { Amps, Phase }
 import ./samples { outlet }
 import ./wording
@@ -54,16 +56,6 @@ test "a split names the phase that it leaves, before any caution" {
   )
 }
 
-// A hall, as the advisor is given it and as the model is.
-data DrawnHall { layout: Layout, lines: List<Text>, cords: List<Cord>, free: List<Outlet> }
-
-fn amps(milliamps: Int) -> Amps { Amps(phases.Thousandths.units(milliamps)) }
-
-// Mostly whole amps, so that ties, idle cords and branches that are just full are common.
-fn draw_milliamps(edit rng: random.Rng, below: Int) -> Int {
-  1000 * rng.below(below) + if rng.below(6) == 0 { [1, 250, 999][rng.below(3)] } else { 0 }
-}
-
 fn draw_hall(edit rng: random.Rng) -> DrawnHall {
   // Both cautions at once take an idle cord on a branch that's nearly full.
   is_frail = rng.below(2) == 0
@@ -72,34 +64,37 @@ fn draw_hall(edit rng: random.Rng) -> DrawnHall {
   var branches = List<Branch>()
   for strip in ["A", "B"] {
     for name in ["B1", "B2", "B3", "B4"] {
-      rating = amps((if is_frail { 2000 } else { 7000 }) + draw_milliamps(edit rng, 10))
+      rating = if is_frail { draw_amps(edit rng, 2, 12) } else { draw_amps(edit rng, 7, 17) }
       branches.push(Branch { strip, name, phase: Phase.all[rng.below(3)], rating })
     }
   }
 
-  var hall = DrawnHall { layout: Map(), lines: [], cords: [], free: [] }
+  var outlets = List<(Outlet, Usage)>()
   for number in reverse 0..rng.below(24) {
     at = Outlet { name: "o{number}", branch: branches[rng.below(branches.size)] }
-    hall.layout[at.name] = at.branch
     if rng.below(4) == 0 {
-      hall.lines.push("{at.name} 0")
-      hall.free.push(at)
+      outlets.push((at, :free))
     } else {
-      server = "s{rng.below(8)}"
-      milliamps = if is_frail and rng.below(2) == 0 { 0 } else { draw_milliamps(edit rng, 6) }
-      hall.lines.push("{at.name} {model.amps_text(milliamps)} {server}")
-      hall.cords.push(Cord { server, outlet: at, current: amps(milliamps) })
+      server = Name("s{rng.below(8)}")
+      current: Amps = if is_frail and rng.below(2) == 0 { 0 } else { draw_amps(edit rng, 0, 6) }
+      outlets.push((at, :powers(server, current)))
     }
   }
 
-  rng.shuffle(edit hall.lines)
-  hall
+  DrawnHall.of(edit rng, outlets)
+}
+
+fn feed_lines(hall: DrawnHall) -> List<Text> {
+  hall.reading.map((name, usage) => match usage {
+    :powers(server, current) => "{name} {model.amps_text(current.units)} {server}"
+    :free => "{name} 0"
+  })
 }
 
 // Goes from the feed's text to the line that's printed, and returns that.
-fn expect_same_as_model(hall: DrawnHall, least_gain: Int = 0) -> Text {
-  line = wording.of_advice(advise(hall.layout, reading_of(hall.lines), amps(least_gain)))
-  expect line == model.advice(hall.cords, hall.free, least_gain)
+fn expect_same_as_model(hall: DrawnHall, least_gain: Amps = 0) -> Text {
+  line = wording.of_advice(advise(hall.layout, reading_of(feed_lines(hall)), least_gain))
+  expect line == model.advice(hall.cords, hall.free, least_gain.units)
   line
 }
 
@@ -126,7 +121,7 @@ test "with a least gain, the advice is the model's too" {
   var rng = random.new(2), other_moves = 0, no_moves = 0
   for _ in 0..6000 {
     hall = draw_hall(edit rng)
-    line = expect_same_as_model(hall, draw_milliamps(edit rng, 4))
+    line = expect_same_as_model(hall, draw_amps(edit rng, 0, 4))
     if line == expect_same_as_model(hall) { continue }
     if line.starts_with("move") { other_moves += 1 } else { no_moves += 1 }
   }
@@ -135,8 +130,9 @@ test "with a least gain, the advice is the model's too" {
 }
 
 test "a reading with any one line left out gets no advice" (seed: u64) {
-  var rng = random.new(seed), hall = draw_hall(edit rng)
-  lost = hall.lines.pop() else return
-  expect advise(hall.layout, reading_of(hall.lines), 0)
-    == :mismatch(:missing_outlet(lost.cut(' ').0))
+  var rng = random.new(seed)
+  hall = draw_hall(edit rng)
+  var lines = feed_lines(hall)
+  lost = lines.pop() else return
+  expect advise(hall.layout, reading_of(lines), 0) == :mismatch(:missing_outlet(lost.cut(' ').0))
 }

@@ -1,10 +1,10 @@
 // Random sessions, in which a technician makes and fumbles moves while the map is edited.
 import random
+import ./drawn_halls { DrawnHall, draw_amps }
 import ./model
 import ./names { Name }
 import ./phases { Phase }
 import ./readings { Usage }
-import ./wiring { Cord }
 import ./wording
 
 // `server` is a number, and each reading spells it in its own way.
@@ -13,12 +13,6 @@ data Socket { name: Text, branch: Int, load: Load? }
 
 // The sockets are in the map's order, and `unplugged` has the cords in the technician's hand.
 data Hall { branches: List<Branch>, sockets: List<Socket>, unplugged: List<Load> = [] }
-
-// Mostly whole amps, so that ties, idle cords and branches that are just full are common.
-fn draw_amps(edit rng: random.Rng, least: Int, choices: Int) -> Amps {
-  milliamps = 1000 * (least + rng.below(choices)) + if rng.below(6) == 0 { 1 } else { 0 }
-  Amps(phases.Thousandths.units(milliamps))
-}
 
 fn draw_load(edit rng: random.Rng) -> Load? {
   if rng.below(3) == 0 { return none }
@@ -32,7 +26,7 @@ fn draw_hall(edit rng: random.Rng) -> Hall {
       strip: if number < 4 { "A" } else { "B" },
       name: Name("B{number}"),
       phase: Phase.all[number % 3],
-      rating: draw_amps(edit rng, 6, 10),
+      rating: draw_amps(edit rng, 6, 16),
     })
   }
 
@@ -71,7 +65,7 @@ fn Hall.change(edit self, edit rng: random.Rng, move: Suggestion?) {
     12..=13 => if edit @sockets[at].load is some(load) { load.current = draw_amps(edit rng, 0, 5) }
     14 => @sockets[at].branch = rng.below(@branches.size)
     15 => @branches[branch].phase = Phase.all[rng.below(3)]
-    16 => @branches[branch].rating = draw_amps(edit rng, 2, 14)
+    16 => @branches[branch].rating = draw_amps(edit rng, 2, 16)
     17 => @branches[branch].name = Name("{@branches[branch].name}x")
     18 => @sockets[at].name.add("x")
     19 => rng.shuffle(edit @sockets)
@@ -79,29 +73,16 @@ fn Hall.change(edit self, edit rng: random.Rng, move: Suggestion?) {
   }
 }
 
-// A hall, as the advisor is given it and as the model is.
-data View { layout: Layout, reading: Reading, cords: List<Cord>, free: List<Outlet> }
-
-fn Hall.view(self, edit rng: random.Rng) -> View {
-  var view = View { layout: Map(), reading: Map(), cords: [], free: [] }
-  var usages = List<(Text, Usage)>()
+fn Hall.view(self, edit rng: random.Rng) -> DrawnHall {
   spelling = ["srv", "Srv", "SRV"][rng.below(3)]
-  for socket in @sockets {
-    outlet = Outlet { name: socket.name, branch: @branches[socket.branch] }
-    view.layout[outlet.name] = outlet.branch
-    if socket.load is some(load) {
-      server = Name("{spelling}{load.server}")
-      view.cords.push(Cord { server, outlet, current: load.current })
-      usages.push((outlet.name, :powers(server, load.current)))
-    } else {
-      view.free.push(outlet)
-      usages.push((outlet.name, :free))
+  DrawnHall.of(edit rng, @sockets.map(socket => {
+    usage: Usage = match socket.load {
+      some(load) => :powers(Name("{spelling}{load.server}"), load.current)
+      none => :free
     }
-  }
 
-  rng.shuffle(edit usages)
-  view.reading = Map.of_pairs(usages)
-  view
+    (Outlet { name: socket.name, branch: @branches[socket.branch] }, usage)
+  }))
 }
 
 // Returns the lines that were printed.
