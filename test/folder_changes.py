@@ -7,18 +7,12 @@ import itertools
 import os
 import random
 import shutil
-import signal
 import subprocess
 import time
-from contextlib import contextmanager, suppress
 from functools import partial
 from pathlib import Path
 
-READING = "A1 3 web\nA2 4 db\nA3 1 web\nA4 1 db\nA5 0\nA6 0\nend\n"
-MOVE = "move web from A1 (branch B1, L1) to A5 (branch %s, L3): strip A goes from 7/2/0 A to 4/2/3 A"
-NO_MOVE = "no move: none lowers a strip's highest phase within the rules"
-CANT_READ = "no advice: the outlet map is unavailable: MapError: can't read the file: "
-NO_FILE = CANT_READ + "No such file or directory"
+from harness import CANT_READ, EXAMPLE_MAP, NO_FILE, NO_MOVE, PROGRAM, READING, Advisor, give_up_after, move_to
 
 SITE = Path("site").resolve()
 HALL = SITE / "hall"
@@ -43,7 +37,7 @@ def write_map(rating=16):
     if HALL.is_file():
         HALL.unlink()
     HALL.mkdir(parents=True, exist_ok=True)
-    Path("new").write_text("A B1 L1 16 A1 A2\nA B2 L2 16 A3 A4\nA V%d L3 %d A5 A6\n" % (next(versions), rating))
+    Path("new").write_text(EXAMPLE_MAP.replace("B3 L3 16", "V%d L3 %d" % (next(versions), rating)))
     os.rename("new", MAP)
 
 
@@ -52,7 +46,7 @@ def right_answer():
         _, branch, _, rating, *_ = MAP.read_text().splitlines()[2].split()
     except OSError as error:
         return CANT_READ + error.strerror
-    return MOVE % branch if int(rating) >= 3 else NO_MOVE
+    return move_to(branch) if int(rating) >= 3 else NO_MOVE
 
 
 def rename(folder):
@@ -89,83 +83,24 @@ LOSSES = [partial(clear, folder) for folder in [HALL, SITE] for clear in [rename
 CHANGES = REPLACEMENTS + LOSSES + [write_map, roll_back, replace_with_file]
 
 
-def children(pid):
-    return [int(word) for word in Path("/proc/%d/task/%d/children" % (pid, pid)).read_text().split()]
+def change_during_restart(advisor, change):
+    """The reading that restarts the library was sent before the change, so either map will do."""
+    before = right_answer()
+    advisor.kill_library()
+    advisor.send()
+    with advisor.library_starting():
+        change()
+    advisor.expect_answer(before, right_answer())
 
 
-class Advisor:
-    def __init__(self, process):
-        self.process = process
-
-    def library(self):
-        """Waits until the library's process is in its sandbox. The advisor's child starts it."""
-        while True:
-            with suppress(OSError):
-                for pid in itertools.chain(*map(children, children(self.process.pid))):
-                    if b"bin/python" in Path("/proc/%d/cmdline" % pid).read_bytes():
-                        return pid
-
-    def kill_library(self):
-        pid = self.library()
-        os.kill(pid, signal.SIGKILL)
-        while os.path.exists("/proc/%d" % pid):
-            time.sleep(0.005)
-        time.sleep(0.2)
-
-    @contextmanager
-    def library_starting(self):
-        """Holds up a library that's about to start, so that a change lands in the middle of that."""
-        pid = self.library()
-        os.kill(pid, signal.SIGSTOP)
-        try:
-            while "(stopped)" not in Path("/proc/%d/status" % pid).read_text():
-                pass
-            yield
-        finally:
-            os.kill(pid, signal.SIGCONT)
-
-    def send(self):
-        self.process.stdin.write(READING)
-        self.process.stdin.flush()
-
-    def expect_one_of(self, *expected):
-        answer = self.process.stdout.readline().rstrip("\n").partition(": ")[2]
-        assert answer in expected, "with %r, got %r, and not %r" % (self.process.args[1], answer, expected)
-
-    def expect(self, expected):
-        self.send()
-        self.expect_one_of(expected)
-
-    def change_during_restart(self, change):
-        """The reading that restarts the library was sent before the change, so either map will do."""
-        before = right_answer()
-        self.kill_library()
-        self.send()
-        with self.library_starting():
-            change()
-        self.expect_one_of(before, right_answer())
-
-
-@contextmanager
 def running(working_folder=SITE, folder="hall", exit_code=0):
+    """Starts an advisor on a new site."""
     replace(SITE)
     (SITE / "work").mkdir()
-    command = [os.environ["PROGRAM"], folder]
-    process = subprocess.Popen(command, cwd=working_folder, stdin=subprocess.PIPE, stdout=subprocess.PIPE, text=True)
-    try:
-        yield Advisor(process)
-        process.stdin.close()
-        assert process.stdout.read() == "" and process.wait() == exit_code
-    finally:
-        process.kill()
+    return Advisor(folder, cwd=working_folder, exit_code=exit_code)
 
 
-def give_up(*_):
-    raise TimeoutError("the advisor is stuck")
-
-
-signal.signal(signal.SIGALRM, give_up)
-signal.alarm(300)
+give_up_after(300)
 
 # The folder above is renamed, and there's later a new map at the old path.
 for spelling in SPELLINGS:
@@ -185,7 +120,7 @@ with running() as advisor:
     with advisor.library_starting():
         replace(HALL)
     advisor.expect(right_answer())
-    advisor.change_during_restart(lambda: replace(HALL))
+    change_during_restart(advisor, lambda: replace(HALL))
     advisor.expect(right_answer())
 
 for spelling in SPELLINGS:
@@ -202,7 +137,7 @@ for spelling in SPELLINGS:
         for change in rng.sample(CHANGES, len(CHANGES)):
             change()
             advisor.expect(right_answer())
-            advisor.change_during_restart(rng.choice(CHANGES))
+            change_during_restart(advisor, rng.choice(CHANGES))
             advisor.expect(right_answer())
 
 # That first look may fall between the two halves of a replacement.
@@ -214,7 +149,7 @@ with running() as advisor:
     advisor.expect(right_answer())
 
 # One that never turns up is a wrong command line.
-ended = subprocess.run([os.environ["PROGRAM"], "nowhere"], input=READING, capture_output=True, text=True)
+ended = subprocess.run([PROGRAM, "nowhere"], input=READING, capture_output=True, text=True)
 assert (ended.returncode, ended.stdout) == (2, ""), ended
 dev_note = "src/outlet_map: it can't use nowhere, which didn't exist when the program started\n"  # Only in a dev build.
 assert ended.stderr.removeprefix(dev_note) == "advisor: FOLDER has to be a folder that exists (see --help)\n", ended
@@ -240,8 +175,8 @@ with running() as advisor:
             time.sleep(rng.uniform(0, 0.03))
             replace(HALL)
             answers.append(right_answer())
-        advisor.expect_one_of(*answers)
-        advisor.expect_one_of(*answers[1:])
+        advisor.expect_answer(*answers)
+        advisor.expect_answer(*answers[1:])
         advisor.expect(right_answer())
 
 # The new folder needn't be one that can be listed.
