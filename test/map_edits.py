@@ -7,22 +7,16 @@ import itertools
 import os
 import random
 import shutil
-import signal
-import subprocess
 import tempfile
 import time
 from pathlib import Path
 
-COMMAND = [os.environ["PROGRAM"], "hall"]
-OUTLETS = "A1 3 web\nA2 4 db\nA3 1 web\nA4 1 db\nA5 0\nA6 0\n"
-MOVE = "move web from A1 (branch B1, L1) to A5 (branch B3, L3): strip A goes from 7/2/0 A to 4/2/3 A"
-NO_MOVE = "no move: none lowers a strip's highest phase within the rules"
-NO_FILE = "no advice: the outlet map is unavailable: MapError: can't read the file: No such file or directory"
+from harness import EXAMPLE_MAP, MOVE, NO_FILE, NO_MOVE, READING, Advisor, give_up_after
 
 MAP = Path("hall/outlets.map")
 
 # The comment puts every edit past the first block that's read.
-EXAMPLE = b"#" * 70_000 + b"\nA B1 L1 16 A1 A2\nA B2 L2 16 A3 A4\nA B3 L3 16 A5 A6\n"
+EXAMPLE = b"#" * 70_000 + b"\n" + EXAMPLE_MAP.encode()
 LOW_RATING = EXAMPLE.replace(b"L3 16", b"L3  1")
 
 # Each gets a different answer. All but the last two have the same size, and None is no file.
@@ -85,40 +79,25 @@ def put(version, way=in_place):
 
 def new_advisors_answer(version):
     put(version)
-    output = subprocess.run(COMMAND, input=OUTLETS + "end\n", stdout=subprocess.PIPE, text=True, check=True).stdout
-    return output.rstrip("\n").partition(": ")[2]
-
-
-def send(text):
-    advisor.stdin.write(text)
-    advisor.stdin.flush()
+    with Advisor("hall") as new_advisor:
+        return new_advisor.ask()
 
 
 def expect_after_edit(version, way, mid_reading=False):
     if mid_reading:
-        send(OUTLETS)
+        advisor.send(READING.removesuffix("end\n"))
         time.sleep(0.01)
     put(version, way)
-    send("end\n" if mid_reading else OUTLETS + "end\n")
-    line = advisor.stdout.readline()
-    expected = "reading %d: %s\n" % (next(readings), answers[version])
-    assert line == expected, "%s: got %r, and not %r" % (way.__name__, line, expected)
+    advisor.expect(answers[version], "end\n" if mid_reading else READING, case=way.__name__)
 
 
-def give_up(*_):
-    raise TimeoutError("the advisor is stuck")
-
-
-signal.signal(signal.SIGALRM, give_up)
-signal.alarm(120)
+give_up_after(120)
 os.mkdir("hall")
 answers = {version: new_advisors_answer(version) for version in VERSIONS}
 assert len(set(answers.values())) == len(VERSIONS)
 assert (answers[EXAMPLE], answers[LOW_RATING], answers[None]) == (MOVE, NO_MOVE, NO_FILE)
 
-readings = itertools.count(1)
-advisor = subprocess.Popen(COMMAND, stdin=subprocess.PIPE, stdout=subprocess.PIPE, text=True)
-try:
+with Advisor("hall") as advisor:
     # Each version follows each other one, in the same file.
     for before, after in itertools.product(VERSIONS, repeat=2):
         expect_after_edit(before, in_place)
@@ -129,8 +108,3 @@ try:
     random.Random(1).shuffle(edits)
     for edit in edits:
         expect_after_edit(*edit)
-
-    advisor.stdin.close()
-    assert advisor.stdout.read() == "" and advisor.wait() == 0
-finally:
-    advisor.kill()
